@@ -1,0 +1,2 @@
+# pixeltools
+Turns pointer movement into tidy cells on a coarse grid.
