@@ -1,0 +1,12 @@
+// A square of the endless plane that the pointer moves on. Shapes are worked out there, and only
+// then clipped, wrapped and mirrored onto the grid.
+pub data Point { x: Int, y: Int }
+
+// Whether two different points share an edge or a corner.
+pub spec fn touches(a: Point, b: Point) -> Bool {
+  a != b and -1 <= a.x - b.x <= 1 and -1 <= a.y - b.y <= 1
+}
+
+pub spec fn has_no_gaps(path: [Point]) -> Bool {
+  every i in 1..path.size { touches(path[i - 1], path[i]) }
+}
