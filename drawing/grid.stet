@@ -1,0 +1,57 @@
+// The grid that's drawn on, and how points land on its cells.
+
+import ./point { Point }
+
+// This keeps the widest ellipse that a stroke can ask for within 128-bit arithmetic.
+const max_span = 1 << 28
+
+pub type Side = Int where 1 <= it <= max_span
+
+// A cell of a grid, counted from 0 at the top left.
+pub data Cell { x: Int, y: Int }
+
+pub data Grid {
+  width: Side,
+  height: Side,
+  mirror_x: Bool = false,  // The left and right halves mirror each other.
+  mirror_y: Bool = false,  // The top and bottom halves mirror each other.
+  wrap_x: Bool = false,    // What leaves at the left or right comes back at the other side.
+  wrap_y: Bool = false,    // What leaves at the top or bottom comes back at the other side.
+}
+
+// Returns the cells that some points land on, with their mirror images.
+pub fn cells_under(grid: Grid, points: [Point]) -> Set<Cell> {
+  claim every cell: Cell {
+    result.has(cell) == any point in points { lands_on(grid, point, cell) }
+  }
+
+  var cells = Set<Cell>()
+  for done, point in points {
+    invariant every cell: Cell {
+      cells.has(cell) == any earlier in points[..done] { lands_on(grid, earlier, cell) }
+    }
+
+    x = if grid.wrap_x { point.x.floor_mod(grid.width) } else { point.x }
+    y = if grid.wrap_y { point.y.floor_mod(grid.height) } else { point.y }
+    if not (0 <= x < grid.width and 0 <= y < grid.height) { continue }
+
+    mirrored_x = if grid.mirror_x { grid.width - 1 - x } else { x }
+    mirrored_y = if grid.mirror_y { grid.height - 1 - y } else { y }
+    cells.add(Cell { x, y })
+    cells.add(Cell { x: mirrored_x, y })
+    cells.add(Cell { x, y: mirrored_y })
+    cells.add(Cell { x: mirrored_x, y: mirrored_y })
+  }
+
+  cells
+}
+
+pub spec fn lands_on(grid: Grid, point: Point, cell: Cell) -> Bool {
+  lands_at(point.x, cell.x, grid.width, grid.wrap_x, grid.mirror_x)
+    and lands_at(point.y, cell.y, grid.height, grid.wrap_y, grid.mirror_y)
+}
+
+spec fn lands_at(position: Int, index: Int, size: Side, wraps: Bool, mirrors: Bool) -> Bool {
+  home = if wraps { position.floor_mod(size) } else { position }
+  0 <= index < size and (index == home or (mirrors and index + home == size - 1))
+}

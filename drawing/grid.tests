@@ -1,0 +1,24 @@
+import ./pictures { at }
+
+fn landing(grid: Grid, x: Int, y: Int) -> List<(Int, Int)> {
+  cells_under(grid, [at(x, y)]).map(cell => (cell.x, cell.y)).sorted()
+}
+
+test landing {
+  Grid { width: 4, height: 3 }, 3, 2                               => [(3, 2)]
+  Grid { width: 4, height: 3 }, 4, 2                               => []
+  Grid { width: 4, height: 3, mirror_x: true }, -1, 0              => []
+  Grid { width: 4, height: 3, mirror_x: true }, 1, 0               => [(1, 0), (2, 0)]
+  Grid { width: 5, height: 3, mirror_x: true }, 2, 0               => [(2, 0)]
+  Grid { width: 5, height: 3, mirror_y: true }, 1, 0               => [(1, 0), (1, 2)]
+  Grid { width: 4, height: 3, wrap_x: true }, -9, 0                => [(3, 0)]
+  Grid { width: 4, height: 3, wrap_x: true }, 0, 3                 => []
+  Grid { width: 4, height: 3, wrap_y: true }, 0, 3                 => [(0, 0)]
+  Grid { width: 4, height: 3, wrap_x: true, mirror_x: true }, 4, 1 => [(0, 1), (3, 1)]
+}
+
+test "two mirrors make four images, and fewer on an axis" {
+  grid = Grid { width: 5, height: 4, mirror_x: true, mirror_y: true }
+  expect landing(grid, 1, 0) == [(1, 0), (1, 3), (3, 0), (3, 3)]
+  expect landing(grid, 2, 1) == [(2, 1), (2, 2)]
+}
