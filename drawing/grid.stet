@@ -6,6 +6,7 @@ import ./point { Point }
 const max_span = 1 << 28
 
 pub type Side = Int where 1 <= it <= max_span
+pub type Margin = Int where 0 <= it <= max_span
 
 // A cell of a grid, counted from 0 at the top left.
 pub data Cell { x: Int, y: Int }
@@ -17,6 +18,18 @@ pub data Grid {
   mirror_y: Bool = false,  // The top and bottom halves mirror each other.
   wrap_x: Bool = false,    // What leaves at the left or right comes back at the other side.
   wrap_y: Bool = false,    // What leaves at the top or bottom comes back at the other side.
+
+  // How many cells outside the grid a sample may be. A sample takes time and memory in proportion
+  // to its distance, so this keeps a wild one from stalling the caller.
+  margin: Margin = 65_536,
+}
+
+// Returns the point that holds a position, or none if it's beyond the margin or isn't a number.
+pub fn point_at(grid: Grid, x: F64, y: F64) -> Point? {
+  Point {
+    x: try x.floor().to_int(-grid.margin, grid.width + grid.margin - 1),
+    y: try y.floor().to_int(-grid.margin, grid.height + grid.margin - 1),
+  }
 }
 
 // Returns the cells that some points land on, with their mirror images.

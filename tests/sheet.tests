@@ -1,0 +1,40 @@
+// A picture of characters, which paints each preview straight into itself, as an editor might.
+
+import pixeltools { Cell, Grid, Paint, Sample, Stroke, Tool }
+
+pub data Sheet { grid: Grid, cells: Map<Cell, Char> = Map() }
+
+pub fn Sheet.get(self, cell: Cell) -> Char { @cells.get(cell) else '.' }
+
+pub fn Sheet.paint(edit self, paints: [Paint<Char>]) {
+  for paint in paints { @cells[paint.cell] = paint.value }
+}
+
+pub fn Sheet.drag(edit self, tool: Tool, ink: Char, samples: [Sample]) -> Stroke<Char> {
+  var stroke = Stroke<Char>.new(@grid, tool, ink)
+  for sample in samples {
+    paints = stroke.add(sample, cell => @get(cell))
+    @paint(paints)
+  }
+
+  stroke
+}
+
+pub fn Sheet.picture(self) -> Text {
+  var text = ""
+  for y in 0..@grid.height {
+    if y > 0 { text.add("\n") }
+    for x in 0..@grid.width { text.push_char(@get(Cell { x, y })) }
+  }
+
+  text
+}
+
+// A sample in the middle of a cell.
+pub fn over(x: Int, y: Int) -> Sample { Sample { x: F64(x) + 0.5, y: F64(y) + 0.5 } }
+
+pub fn drawn(grid: Grid, tool: Tool, samples: [Sample]) -> Text {
+  var sheet = Sheet { grid }
+  _ = sheet.drag(tool, '#', samples)
+  sheet.picture()
+}
