@@ -6,6 +6,7 @@
 pub module
 
 import ./drawing/grid as grids { cells_under, point_at }
+import ./drawing/lines
 import ./drawing/overlay as overlays { Overlay }
 import ./drawing/point { Point }
 import ./drawing/trail { Trail }
@@ -19,11 +20,15 @@ pub type Cell = grids.Cell
 pub type Paint<T: Owned + Copy> = overlays.Paint<T>
 pub type Change<T: Owned + Copy> = overlays.Change<T>
 
-pub type Tool = pencil
+pub type Tool = pencil | line
 
 // Where the pointer is, in cells from the grid's top left corner. So (0.5, 0.5) is the middle of
 // the first cell.
-pub data Sample { x: F64, y: F64 }
+pub data Sample {
+  x: F64,
+  y: F64,
+  shift: Bool = false,  // Snaps a line to steps of one length.
+}
 
 // A sample wasn't a number, or was further outside the grid than the grid's margin allows.
 pub data OutOfReach { x: F64, y: F64, margin: Int }
@@ -39,7 +44,8 @@ pub type Stroke<T: Owned + Copy> {
   grid: Grid,
   tool: Tool,
   overlay: Overlay<T>,
-  trail: Trail? = none,
+  start: Point? = none,  // Where the first sample was.
+  trail: Trail? = none,  // Where a pencil has been.
 }
 
 // Begins a stroke that will put `ink` in cells. It covers nothing until it has a sample.
@@ -57,7 +63,21 @@ pub fn Stroke.add(edit self, sample: Sample, value_at: fn(Cell) -> T) -> List<Pa
   point = point_at(@grid, sample.x, sample.y)
     else fail OutOfReach { x: sample.x, y: sample.y, margin: @grid.margin }
 
-  @draw_freehand(point, value_at)
+  start = @start else point
+  @start = start
+  match @tool {
+    :pencil => @draw_freehand(point, value_at)
+    :line => @draw_shape(line_points(start, point, sample), value_at)
+  }
+}
+
+fn line_points(start: Point, pointer: Point, keys: Sample) -> List<Point> {
+  lines.even_line(start, if keys.shift { lines.snapped_end(start, pointer) } else { pointer })
+}
+
+// Nothing of a shape is settled, since the next sample replaces all of it.
+fn Stroke.draw_shape(edit self, points: [Point], value_at: fn(Cell) -> T) -> List<Paint<T>> {
+  @overlay.update(Set(), cells_under(@grid, points), value_at)
 }
 
 fn Stroke.draw_freehand(edit self, to: Point, value_at: fn(Cell) -> T) -> List<Paint<T>> {

@@ -1,0 +1,34 @@
+import pixeltools { Grid, Sample }
+import ./sheet { Sheet, drawn, over }
+
+const wide = Grid { width: 8, height: 3 }
+
+test "a line ends under the pointer, and erases its last preview" {
+  var sheet = Sheet { grid: wide }
+  _ = sheet.drag(:line, 'o', [over(0, 0), over(7, 0)])
+  stroke = sheet.drag(:line, '#', [over(0, 0), over(7, 0), over(1, 2), over(6, 2)])
+  expect stroke.finish().size == 7
+  expect sheet.picture() == """
+    ##oooooo
+    ..###...
+    .....##.
+    """
+}
+
+test "Shift snaps a line for as long as it's held" {
+  snapping = [over(0, 0), Sample { ..over(6, 2), shift: true }]
+  expect drawn(wide, :line, snapping) == """
+    ##......
+    ..##....
+    ....##..
+    """
+
+  released = [over(0, 0), Sample { ..over(6, 2), shift: true }, over(6, 2)]
+  expect drawn(wide, :line, released) == drawn(wide, :line, [over(0, 0), over(6, 2)])
+}
+
+test "a line that wraps onto itself changes each cell once" {
+  var sheet = Sheet { grid: Grid { ..wide, wrap_x: true } }
+  changes = sheet.drag(:line, '#', [over(0, 1), over(-100, 1)]).finish()
+  expect changes.size == 8 and changes.all(change => change.before == '.')
+}
