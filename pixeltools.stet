@@ -5,6 +5,7 @@
 
 pub module
 
+import ./drawing/ellipse
 import ./drawing/grid as grids { cells_under, point_at }
 import ./drawing/lines
 import ./drawing/overlay as overlays { Overlay }
@@ -20,14 +21,15 @@ pub type Cell = grids.Cell
 pub type Paint<T: Owned + Copy> = overlays.Paint<T>
 pub type Change<T: Owned + Copy> = overlays.Change<T>
 
-pub type Tool = pencil | line
+pub type Tool = pencil | line | ellipse
 
 // Where the pointer is, in cells from the grid's top left corner. So (0.5, 0.5) is the middle of
 // the first cell.
 pub data Sample {
   x: F64,
   y: F64,
-  shift: Bool = false,  // Snaps a line to steps of one length.
+  shift: Bool = false,  // Snaps a line to steps of one length, and an ellipse to a circle.
+  alt: Bool = false,    // Draws an ellipse from its center, and not from a corner of its box.
 }
 
 // A sample wasn't a number, or was further outside the grid than the grid's margin allows.
@@ -68,11 +70,27 @@ pub fn Stroke.add(edit self, sample: Sample, value_at: fn(Cell) -> T) -> List<Pa
   match @tool {
     :pencil => @draw_freehand(point, value_at)
     :line => @draw_shape(line_points(start, point, sample), value_at)
+    :ellipse => @draw_shape(ellipse_points(start, point, sample), value_at)
   }
 }
 
 fn line_points(start: Point, pointer: Point, keys: Sample) -> List<Point> {
   lines.even_line(start, if keys.shift { lines.snapped_end(start, pointer) } else { pointer })
+}
+
+fn ellipse_points(start: Point, pointer: Point, keys: Sample) -> List<Point> {
+  corner = if keys.shift { square_corner(start, pointer) } else { pointer }
+  opposite = Point { x: 2 * start.x - corner.x, y: 2 * start.y - corner.y }
+  ellipse.outline(if keys.alt { opposite } else { start }, corner)
+}
+
+// Returns the far corner of the smallest square from `start` that reaches the pointer.
+fn square_corner(start: Point, pointer: Point) -> Point {
+  side = max((pointer.x - start.x).abs(), (pointer.y - start.y).abs())
+  Point {
+    x: if pointer.x < start.x { start.x - side } else { start.x + side },
+    y: if pointer.y < start.y { start.y - side } else { start.y + side },
+  }
 }
 
 // Nothing of a shape is settled, since the next sample replaces all of it.

@@ -32,3 +32,34 @@ test "a line that wraps onto itself changes each cell once" {
   changes = sheet.drag(:line, '#', [over(0, 1), over(-100, 1)]).finish()
   expect changes.size == 8 and changes.all(change => change.before == '.')
 }
+
+const square = Grid { width: 5, height: 5 }
+const circle = ".###.\n#...#\n#...#\n#...#\n.###."
+
+test "an ellipse fills the box between the first sample and the last" {
+  expect drawn(wide, :ellipse, [over(6, 2), over(3, -4), over(1, 0)]) == """
+    ..####..
+    .#....#.
+    ..####..
+    """
+}
+
+test "Shift makes a circle, and Alt draws from the center" {
+  expect drawn(square, :ellipse, [over(4, 0), Sample { ..over(0, 1), shift: true }]) == circle
+  expect drawn(square, :ellipse, [over(0, 4), Sample { ..over(1, 0), shift: true }]) == circle
+  expect drawn(square, :ellipse, [over(2, 2), Sample { ..over(0, 4), alt: true }]) == circle
+  both = Sample { ..over(2, 0), shift: true, alt: true }
+  expect drawn(square, :ellipse, [over(2, 2), both]) == circle
+}
+
+test "an ellipse wraps around the corners of a tile" {
+  tile = Grid { width: 6, height: 6, wrap_x: true, wrap_y: true }
+  expect drawn(tile, :ellipse, [over(-2, -2), over(1, 1)]) == """
+    .#..#.
+    #....#
+    ......
+    ......
+    #....#
+    .#..#.
+    """
+}
