@@ -6,19 +6,24 @@
 pub module
 
 import ./drawing/ellipse
-import ./drawing/grid as grids { cells_under, point_at }
+import ./drawing/grid as grids { cells_under, lands_on, point_at }
 import ./drawing/lines
-import ./drawing/overlay as overlays { Overlay }
+import ./drawing/overlay as overlays { Overlay, repaints }
 import ./drawing/point { Point }
 import ./drawing/trail { Trail }
 
+// `Grid { width, height }`, with optional mirror_x, mirror_y, wrap_x, wrap_y and margin.
+pub type Grid = grids.Grid
+pub type Side = grids.Side
 pub type Margin = grids.Margin
 
-pub type Side = grids.Side
-
-pub type Grid = grids.Grid
+// `Cell { x, y }`, counted from 0 at the top left.
 pub type Cell = grids.Cell
+
+// `Paint { cell, value }` says to show a value in a cell.
 pub type Paint<T: Owned + Copy> = overlays.Paint<T>
+
+// `Change { cell, before, after }` is what a finished stroke does to one cell.
 pub type Change<T: Owned + Copy> = overlays.Change<T>
 
 pub type Tool = pencil | line | ellipse
@@ -49,9 +54,25 @@ pub type Stroke<T: Owned + Copy> {
   start: Point? = none,  // Where the first sample was.
   trail: Trail? = none,  // Where a pencil has been.
 }
+  // The preview is inside the grid, and is exactly symmetric.
+  claim every cell: Cell {
+    if @overlay.covers(cell) { 0 <= cell.x < @grid.width and 0 <= cell.y < @grid.height }
+  }
+  claim every cell: Cell, image: Cell {
+    if are_images(@grid, cell, image) {
+      @overlay.covers(cell) == @overlay.covers(image)
+        and @overlay.is_settled(cell) == @overlay.is_settled(image)
+    }
+  }
+
+  // A pencil's preview is just where its trail lands, and a trail has no gaps or corners.
+  claim if @tool is :pencil { shows(@overlay, @grid, @trail?.points else []) }
 
 // Begins a stroke that will put `ink` in cells. It covers nothing until it has a sample.
 pub fn Stroke.new(grid: Grid, tool: Tool, take ink: T) -> Stroke<T> {
+  claim result.overlay.earlier.is_empty() and identical(result.overlay.ink, old ink)
+  claim result.grid == grid and result.tool == tool
+
   Stroke { grid, tool, overlay: Overlay.new(ink) }
 }
 
@@ -62,6 +83,24 @@ pub fn Stroke.new(grid: Grid, tool: Tool, take ink: T) -> Stroke<T> {
 // the preview may be painted straight into that picture. A refused sample changes nothing.
 pub fn Stroke.add(edit self, sample: Sample, value_at: fn(Cell) -> T) -> List<Paint<T>>
     fails OutOfReach {
+  claim fails == (point_at(@grid, sample.x, sample.y) is none)
+  claim if fails { identical(self, old self) }
+  claim if succeeds {
+    repaints(result, old @overlay.earlier, @overlay.earlier, old @overlay.ink)
+  }
+
+  // A pencil keeps up with the pointer, and never loses a cell that it has moved on from.
+  claim if succeeds and @tool is :pencil { @trail?.tip() == point_at(@grid, sample.x, sample.y) }
+  claim every cell: Cell {
+    if (old @overlay).is_settled(cell) { @overlay.is_settled(cell) }
+  }
+
+  claim every cell, value in @overlay.earlier {
+    identical(value, (old @overlay.earlier).get(cell) else value_at(cell))
+  }
+
+  claim @grid == old @grid and @tool == old @tool and identical(@overlay.ink, old @overlay.ink)
+
   point = point_at(@grid, sample.x, sample.y)
     else fail OutOfReach { x: sample.x, y: sample.y, margin: @grid.margin }
 
@@ -95,6 +134,8 @@ fn square_corner(start: Point, pointer: Point) -> Point {
 
 // Nothing of a shape is settled, since the next sample replaces all of it.
 fn Stroke.draw_shape(edit self, points: [Point], value_at: fn(Cell) -> T) -> List<Paint<T>> {
+  proved require @tool is not :pencil
+
   @overlay.update(Set(), cells_under(@grid, points), value_at)
 }
 
@@ -108,12 +149,44 @@ fn Stroke.draw_freehand(edit self, to: Point, value_at: fn(Cell) -> T) -> List<P
 }
 
 // Returns every cell that the stroke covers so far, each once.
-pub fn Stroke.preview(self) -> List<Cell> { @overlay.earlier.keys() }
+pub fn Stroke.preview(self) -> List<Cell> {
+  claim every cell: Cell { result.has(cell) == @overlay.covers(cell) }
+
+  @overlay.earlier.keys()
+}
 
 // Ends the stroke, and returns one change for each cell of its preview.
-pub fn Stroke.finish(take self) -> List<Change<T>> { @overlay.changes() }
+pub fn Stroke.finish(take self) -> List<Change<T>> {
+  claim result.map(change => change.cell) == (old self).preview()
+  claim every i in 0..result.size {
+    every j in 0..i { result[i].cell != result[j].cell }
+  }
+
+  claim every change in result {
+    identical(change.before, (old @overlay.earlier)[change.cell])
+      and identical(change.after, old @overlay.ink)
+  }
+
+  @overlay.changes()
+}
 
 // Abandons the stroke, and returns the paints that erase its preview.
 pub fn Stroke.cancel(take self) -> List<Paint<T>> {
+  claim repaints(result, old @overlay.earlier, Map(), old @overlay.ink)
+
   @overlay.earlier.map((cell, value) => Paint { cell, value })
+}
+
+// Whether one of a grid's mirrors takes a cell to another.
+spec fn are_images(grid: Grid, a: Cell, b: Cell) -> Bool {
+  (grid.mirror_x and a.x + b.x == grid.width - 1 and a.y == b.y)
+    or (grid.mirror_y and a.y + b.y == grid.height - 1 and a.x == b.x)
+}
+
+// Whether an overlay covers just the cells that a path lands on, with all but its tip settled.
+spec fn shows<T: Owned + Copy>(overlay: Overlay<T>, grid: Grid, path: [Point]) -> Bool {
+  every cell: Cell {
+    overlay.covers(cell) == (any i in 0..path.size { lands_on(grid, path[i], cell) })
+      and overlay.is_settled(cell) == (any i in 0..path.size - 1 { lands_on(grid, path[i], cell) })
+  }
 }
