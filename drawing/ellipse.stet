@@ -11,6 +11,10 @@ pub fn outline(a: Point, b: Point) -> List<Point> {
       and result.has(Point { x: point.x, y: a.y + b.y - point.y })
   }
 
+  // It reaches the sides of its box.
+  claim result.any(point => point.x == min(a.x, b.x))
+  claim result.any(point => point.y == min(a.y, b.y))
+
   (left, right) = (min(a.x, b.x), max(a.x, b.x))
   (top, bottom) = (min(a.y, b.y), max(a.y, b.y))
   quarter(right - left + 1, bottom - top + 1).flat_map(inset => [
@@ -24,9 +28,15 @@ pub fn outline(a: Point, b: Point) -> List<Point> {
 // Walks from the middle of a box's top side to the middle of its left side, along the outermost
 // cells that are inside the ellipse. The trail takes the doubled corners out.
 fn quarter(width: Int, height: Int) -> List<Point> {
+  require width >= 1 and height >= 1
+  claim result.size >= 1 and result[0].y == 0 and result[result.size - 1].x == 0
+
   middle = Point { x: (width - 1) / 2, y: (height - 1) / 2 }
   var trail = Trail.new(Point { x: middle.x, y: 0 })
-  for y in 0..=middle.y {
+  for y in 0..middle.y + 1 {
+    invariant trail.points[0].y == 0 and trail.tip().x >= 0
+    invariant if y > middle.y { trail.tip().x == 0 }
+
     above = trail.tip().x
     var x = above
 
