@@ -13,3 +13,14 @@
 5. The finished change is what the preview showed, and has each cell at most once.
 6. A line's steps differ by at most one cell, and a snapped line's are all the same.
 7. An ellipse is closed, fills its box, and looks the same from each side.
+
+## Other rules that a user would notice
+- A corner is a turn in the pencil's own path. Where a stroke crosses itself, or meets its mirror image or its wrapped self, cells can still form an L, and they're all kept.
+- The pencil removes every such corner, even one that was meant, such as a rectangle's. Two lines make a sharp one.
+- A corner stays covered if the stroke has already drawn that cell, directly or through a mirror or a wrap.
+- Only what lands on the grid is mirrored, and wrapping comes before mirroring.
+- A tap draws one cell with any tool, and a stroke with no samples changes nothing.
+- When two snapped ends are equally near, the line prefers the number of steps that the pointer asks for. Of two lengths with the same number of steps, it takes the shorter.
+- An ellipse that's one or two cells thick fills its box. A long, thin one is two cells thick at its tips if its short side is even, since nothing thinner is symmetric.
+- A circle is as wide as the longer side of the drag. An ellipse from the center always has odd sizes, since its center is a cell.
+- Changes come in no particular order.

@@ -1,2 +1,76 @@
 # pixeltools
-Turns pointer movement into tidy cells on a coarse grid.
+A Stet package that turns pointer movement into tidy cells on a coarse grid, for icon editors, cross-stitch charts and tile maps. It has a pencil that takes back doubled corners, lines with even steps and balanced ellipses, with optional mirroring and wraparound. You keep the picture, and its cells can hold any type that can be copied.
+
+## Using it
+Add it to your project with `stet add PATH/TO/THIS/FOLDER local/pixeltools`. Then make a `Stroke` when the pointer goes down, `add` each sample, and `finish` it when the pointer comes up.
+
+```stet
+import local/pixeltools { Grid, Sample, Stroke }
+
+fn main() {
+  var picture = List.filled(3, List.filled(8, Char('.')))
+  var stroke = Stroke<Char>.new(Grid { width: 8, height: 3, mirror_x: true }, :pencil, '#')
+
+  // Right and then down. The corner at (2, 0) is shown, and then taken back.
+  for (x, y) in [(0.5, 0.5), (2.5, 0.5), (2.5, 2.5)] {
+    paints = stroke.add(Sample { x, y }, cell => picture[cell.y][cell.x])
+    for paint in paints { picture[paint.cell.y][paint.cell.x] = paint.value }
+  }
+
+  changes = stroke.finish()  // Keep these for undo.
+  for row in picture { Console.print(row.map(c => "{c}").join("")) }
+  Console.print("{changes.size} cells changed")
+}
+```
+```text
+##....##
+..#..#..
+..#..#..
+8 cells changed
+```
+[demo/main.stet](demo/main.stet) is a longer example, with all three tools and undo. Build it with `stet build demo/main.stet -o tmp/demo`, and run `tmp/demo`.
+
+| Call | What it does |
+|-|-|
+| `Stroke<T>.new(grid, tool, ink)` | Begins a stroke that will put `ink` in cells. |
+| `add(sample, value_at)` | Follows the pointer, and returns a `Paint { cell, value }` for each cell whose preview changed. `value_at` reads a cell of your picture. |
+| `preview()` | Returns all the cells that are covered so far. |
+| `finish()` | Returns a `Change { cell, before, after }` for each covered cell. |
+| `cancel()` | Returns the paints that erase the preview. |
+
+You can apply the paints straight to your picture, as above. Or leave the picture alone, draw `preview()` over it, and apply the changes at the end.
+
+A `Sample { x, y, shift, alt }` is measured in cells, so divide screen positions by your zoom. (0.5, 0.5) is the middle of the top left cell. When a key goes down or up, add the same position again.
+
+| Tool | Draws | With `shift` | With `alt` |
+|-|-|-|-|
+| `:pencil` | A path through the samples, without L-shaped corners | | |
+| `:line` | From the first sample to the latest, in steps that differ by at most one cell | Moves the end to the nearest cell that makes all the steps equal | |
+| `:ellipse` | The outline that fills the box between the first sample and the latest | Makes a circle | Centers it on the first sample |
+
+| Field of `Grid` | Meaning |
+|-|-|
+| `width`, `height` | Its size in cells, from 1 to 2^28. |
+| `mirror_x`, `mirror_y` | The left and right halves, or the top and bottom ones, mirror each other. |
+| `wrap_x`, `wrap_y` | What leaves at one side comes back at the other. Otherwise it's clipped. Pass the pointer's real position, and don't wrap it yourself. |
+| `margin` | How far outside the grid a sample may be: 65,536 cells unless you set it. A sample takes time and memory in proportion to the length that it draws, so this keeps a wild one from stalling you. |
+
+`add` fails with `OutOfReach` for a sample that's beyond the margin or isn't a number. The stroke is unchanged, and can go on.
+
+## What's proved
+- A pencil's preview is exactly the cells where one path lands, after clipping, wrapping and mirroring. That path has no gaps, never turns through an L-shaped corner, and ends at the latest sample's cell.
+- Each `add` paints ink on the cells that it gains, and the earlier value on those that it takes back, and paints nothing else. A pencil only ever takes back its tip and the tip's images. `cancel` restores every covered cell.
+- With any tool, the preview is inside the grid, and is exactly symmetric in each mirror, for odd and even sizes.
+- A finished change has just the cells of the preview, each once, with its earlier value and the ink.
+- A refused sample changes nothing.
+- A line's points have no gaps and include both ends. An ellipse's points are symmetric both ways, and reach all four sides of its box.
+
+The proofs cover calls that return. They were checked with Int as the cell type, and take it that `value_at` only reads.
+
+## What's only tested
+- Which cell a sample is in, which samples are refused, and that a pencil's path passes within a cell of every sample.
+- That a line's steps are even, and that Shift picks the nearest end with equal steps.
+- That an ellipse is closed, stays in its box, is round, and has no doubled cells except at the tips of a thin one.
+- That the line and ellipse tools preview just those points, and what the keys do to them.
+
+Indexes and arithmetic are checked at run time where they aren't proved.

@@ -1,4 +1,4 @@
-import pixeltools { Grid, Sample }
+import pixeltools { Grid, Sample, Tool }
 import ./sheet { Sheet, drawn, over }
 
 const wide = Grid { width: 8, height: 3 }
@@ -62,4 +62,9 @@ test "an ellipse wraps around the corners of a tile" {
     #....#
     .#..#.
     """
+}
+
+test "a tap draws one cell, with any tool and any keys" {
+  tap = Sample { ..over(1, 1), shift: each(false, true), alt: each(false, true) }
+  expect drawn(wide, each(Tool.all), [tap]) == "........\n.#......\n........"
 }
