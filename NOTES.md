@@ -15,8 +15,9 @@
 7. An ellipse is closed, fills its box, and looks the same from each side.
 
 ## Other rules that a user would notice
-- A corner is a turn in the pencil's own path. Where a stroke crosses itself, or meets its mirror image or its wrapped self, cells can still form an L, and they're all kept.
+- A corner is a turn in the pencil's own path. Where a stroke crosses or retraces itself, or meets its mirror image or its wrapped self, cells can still form an L, and they're all kept.
 - The pencil removes every such corner, even one that was meant, such as a rectangle's. Two lines make a sharp one.
+- Moving back by one cell doesn't count as retracing, so the cell ahead can still be removed as a corner.
 - A corner stays covered if the stroke has already drawn that cell, directly or through a mirror or a wrap.
 - Only what lands on the grid is mirrored, and wrapping comes before mirroring.
 - A tap draws one cell with any tool, and a stroke with no samples changes nothing.

@@ -58,8 +58,8 @@ A `Sample { x, y, shift, alt }` is measured in cells, so divide screen positions
 `add` fails with `OutOfReach` for a sample that's beyond the margin or isn't a number. The stroke is unchanged, and can go on.
 
 ## What's proved
-- A pencil's preview is exactly the cells where one path lands, after clipping, wrapping and mirroring. That path has no gaps, never turns through an L-shaped corner, and ends at the latest sample's cell.
-- Each `add` paints ink on the cells that it gains, and the earlier value on those that it takes back, and paints nothing else. A pencil only ever takes back its tip and the tip's images. `cancel` restores every covered cell.
+- A pencil's preview is exactly the cells where one path lands, after clipping, wrapping and mirroring. That path has no gaps, never turns through an L-shaped corner, and has the latest sample's cell as one of its last two.
+- Each `add` paints ink on the cells that it gains, and the earlier value on those that it takes back, and paints nothing else. A pencil only ever takes back its path's last cell and that cell's images. `cancel` restores every covered cell.
 - With any tool, the preview is inside the grid, and is exactly symmetric in each mirror, for odd and even sizes.
 - A finished change has just the cells of the preview, each once, with its earlier value and the ink.
 - A refused sample changes nothing.
@@ -68,7 +68,7 @@ A `Sample { x, y, shift, alt }` is measured in cells, so divide screen positions
 The proofs cover calls that return. They were checked with Int as the cell type, and take it that `value_at` only reads.
 
 ## What's only tested
-- Which cell a sample is in, which samples are refused, and that a pencil's path passes within a cell of every sample.
+- Which cell a sample is in, which samples are refused, that a pencil's path passes within a cell of every sample, and that a trembling hand leaves no corner behind.
 - That a line's steps are even, and that Shift picks the nearest end with equal steps.
 - That an ellipse is closed, stays in its box, is round, and has no doubled cells except at the tips of a thin one.
 - That the line and ellipse tools preview just those points, and what the keys do to them.

@@ -90,7 +90,7 @@ pub fn Stroke.add(edit self, sample: Sample, value_at: fn(Cell) -> T) -> List<Pa
   }
 
   // A pencil keeps up with the pointer, and never loses a cell that it has moved on from.
-  claim if succeeds and @tool is :pencil { @trail?.tip() == point_at(@grid, sample.x, sample.y) }
+  claim if succeeds and @tool is :pencil { @trail?.pointer == point_at(@grid, sample.x, sample.y) }
   claim every cell: Cell {
     if (old @overlay).is_settled(cell) { @overlay.is_settled(cell) }
   }
@@ -144,8 +144,9 @@ fn Stroke.draw_freehand(edit self, to: Point, value_at: fn(Cell) -> T) -> List<P
   old_tip = trail.points.size - 1
   trail.extend(to)
   settled = cells_under(@grid, trail.points[old_tip..trail.points.size - 1])
+  draft = cells_under(@grid, [trail.tip()])
   @trail = trail
-  @overlay.update(settled, cells_under(@grid, [to]), value_at)
+  @overlay.update(settled, draft, value_at)
 }
 
 // Returns every cell that the stroke covers so far, each once.

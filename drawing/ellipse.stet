@@ -29,15 +29,15 @@ pub fn outline(a: Point, b: Point) -> List<Point> {
 // cells that are inside the ellipse. The trail takes the doubled corners out.
 fn quarter(width: Int, height: Int) -> List<Point> {
   require width >= 1 and height >= 1
-  claim result.size >= 1 and result[0].y == 0 and result[result.size - 1].x == 0
+  claim result.size >= 1 and result[0].y == 0 and result.any(point => point.x == 0)
 
   middle = Point { x: (width - 1) / 2, y: (height - 1) / 2 }
   var trail = Trail.new(Point { x: middle.x, y: 0 })
   for y in 0..middle.y + 1 {
-    invariant trail.points[0].y == 0 and trail.tip().x >= 0
-    invariant if y > middle.y { trail.tip().x == 0 }
+    invariant trail.points[0].y == 0 and trail.pointer.x >= 0
+    invariant if y > middle.y { trail.pointer.x == 0 }
 
-    above = trail.tip().x
+    above = trail.pointer.x
     var x = above
 
     // The middle row is always full, or a thin ellipse would stop short of its box.

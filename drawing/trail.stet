@@ -5,34 +5,50 @@ import ./point { Point, has_no_gaps }
 
 // Only the tip can still be taken back. Removing a corner leaves a diagonal step, and that can't
 // be an arm of another corner.
-pub type Trail { pub readonly points: List<Point> }
+pub type Trail { pub readonly points: List<Point>, pub readonly pointer: Point }
   claim @points.size >= 1 and has_no_gaps(@points)
   claim every i in 2..@points.size { not is_l_shaped(@points[i - 2], @points[i - 1], @points[i]) }
+  claim ends_at(@points, @pointer)
 
 pub fn Trail.new(start: Point) -> Trail {
-  claim result.points == [start]
+  claim result.points == [start] and result.pointer == start
 
-  Trail { points: [start] }
+  Trail { points: [start], pointer: start }
 }
 
 pub fn Trail.tip(self) -> Point { @points[@points.size - 1] }
 
-// Continues the trail in a straight line.
+// Follows the pointer in a straight line.
 pub fn Trail.extend(edit self, to: Point) {
-  claim @tip() == to and @points[0] == old @points[0]
+  claim @pointer == to and @points[0] == old @points[0]
   claim continues(old @points, @points)
 
-  path = lines.join(@tip(), to)
+  path = lines.join(@pointer, to)
   for i in 1..path.size {
-    invariant @tip() == path[i - 1] and @points[0] == old @points[0]
+    invariant @pointer == path[i - 1] and @points[0] == old @points[0]
     invariant continues(old @points, @points)
 
-    size = @points.size
-    if size >= 2 and is_corner(@points[size - 2], @points[size - 1], path[i]) {
-      @points[size - 1] = path[i]
-    } else {
-      @points.push(path[i])
+    // One step back is held until the pointer goes somewhere new. Otherwise a hand that trembled
+    // across a cell's edge would settle the tip, and it could no longer be removed as a corner.
+    next = path[i]
+    is_new = next != @tip() and @points.get(@points.size - 2) != next
+    if is_new {
+      is_beside_tip = (next.x - @tip().x).abs() <= 1 and (next.y - @tip().y).abs() <= 1
+      if not is_beside_tip { @points.push(@pointer) }
+      step(edit @points, next)
     }
+
+    @pointer = next
+  }
+}
+
+// Adds a point that's next to the tip. It takes the tip's place if that would be a corner.
+fn step(edit points: List<Point>, next: Point) {
+  size = points.size
+  if size >= 2 and is_corner(points[size - 2], points[size - 1], next) {
+    points[size - 1] = next
+  } else {
+    points.push(next)
   }
 }
 
@@ -53,4 +69,9 @@ spec fn is_l_shaped(a: Point, b: Point, c: Point) -> Bool {
 // Whether a later path has kept all of an earlier one, except perhaps its tip.
 pub spec fn continues(earlier: [Point], later: [Point]) -> Bool {
   later.size >= earlier.size and every i in 0..earlier.size - 1 { later[i] == earlier[i] }
+}
+
+// Whether a point is a path's tip, or the one before it.
+spec fn ends_at(path: [Point], point: Point) -> Bool {
+  path.get(path.size - 1) == point or path.get(path.size - 2) == point
 }

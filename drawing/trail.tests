@@ -14,8 +14,12 @@ test "a slow diagonal loses its doubled corners" {
 }
 
 test "turning back isn't a corner" {
-  there_and_back = [at(0, 0), at(1, 0), at(0, 0)]
+  there_and_back = [at(0, 0), at(1, 0), at(0, 0), at(-1, 0)]
   expect through(there_and_back) == there_and_back
+}
+
+test "one step back changes nothing" {
+  expect through([at(0, 0), at(1, 0), at(0, 0)]) == [at(0, 0), at(1, 0)]
 }
 
 test "a corner between two fast moves is removed too" {

@@ -37,14 +37,20 @@ fn reaches(position: Int, index: Int, size: Int, wraps: Bool, mirrors: Bool) -> 
   })
 }
 
-// Joins nothing, so each point has to be next to the one before it.
+fn distance(a: (Int, Int), b: (Int, Int)) -> (Int, Int) { ((a.0 - b.0).abs(), (a.1 - b.1).abs()) }
+
+// Joins nothing, so each point has to be next to the one before it. A move back onto one of the
+// last two points only counts if the path needs it to reach its next point.
 fn without_corners(path: [(Int, Int)]) -> List<(Int, Int)> {
-  var points = copy path, i = 1
-  points.dedup()
-  while i + 1 < points.size {
-    (before, after) = (points[i - 1], points[i + 1])
-    is_diagonal = (before.0 - after.0).abs() == 1 and (before.1 - after.1).abs() == 1
-    if is_diagonal { points.remove(i) } else { i += 1 }
+  var points: List<(Int, Int)> = [path[0]]
+  for i, point in path {
+    if points.last_items(2).has(point) { continue }
+    (dx, dy) = distance(points[points.size - 1], point)
+    if max(dx, dy) > 1 { points.push(path[i - 1]) }
+    points.push(point)
+    if points.last_items(3) is [before, _, after] and distance(before, after) == (1, 1) {
+      points.remove(points.size - 2)
+    }
   }
 
   points

@@ -76,3 +76,8 @@ expect "{OutOfReach { x: 9.5, y: 0.0, margin: 2 }}"
   == "(9.5, 0) isn't within the grid's margin of 2 cells"
 
 expect Stroke<Text>.new(small, :pencil, "red").finish().is_empty()
+
+test "a hand that trembles across a cell's edge doesn't keep the corner" {
+  trembling = [over(0, 0), over(1, 0), over(0, 0), over(1, 0), over(0, 0)][..each(2..=5)]
+  expect drawn(small, :pencil, trembling + [over(1, 1)]) == "#...\n.#..\n...."
+}
