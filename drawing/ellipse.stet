@@ -35,7 +35,6 @@ fn quarter(width: Int, height: Int) -> List<Point> {
   var trail = Trail.new(Point { x: middle.x, y: 0 })
   for y in 0..middle.y + 1 {
     invariant trail.points[0].y == 0 and trail.pointer.x >= 0
-    invariant if y > middle.y { trail.pointer.x == 0 }
 
     above = trail.pointer.x
     var x = above

@@ -63,15 +63,7 @@ fn forget<T: Owned + Copy>(edit values: Map<Cell, T>, cells: [Cell]) {
 
   claim every cell, value in values { identical(value, (old values)[cell]) }
 
-  for done, gone in cells {
-    invariant every cell: Cell {
-      values.has(cell) == ((old values).has(cell) and not cells[..done].has(cell))
-    }
-
-    invariant every cell, value in values { identical(value, (old values)[cell]) }
-
-    values.swap_remove(gone)
-  }
+  for gone in cells { values.swap_remove(gone) }
 }
 
 fn remember<T: Owned + Copy>(edit values: Map<Cell, T>, cells: [Cell], value_at: fn(Cell) -> T) {

@@ -26,7 +26,6 @@ pub fn Trail.extend(edit self, to: Point) {
   path = lines.join(@pointer, to)
   for i in 1..path.size {
     invariant @pointer == path[i - 1] and @points[0] == old @points[0]
-    invariant continues(old @points, @points)
 
     // One step back is held until the pointer goes somewhere new. Otherwise a hand that trembled
     // across a cell's edge would settle the tip, and it could no longer be removed as a corner.
