@@ -1,0 +1,62 @@
+// A step out and straight back leaves no trace, unless the pointer goes on backward.
+
+import pixeltools { Cell, Grid, Paint, Stroke }
+import ./sheet { Sheet, over }
+
+const plain = Grid { width: 6, height: 4 }
+
+// The cells of the finished change, after a pencil has moved through some cells.
+fn changed(path: [(Int, Int)], grid: Grid = plain) -> Set<(Int, Int)> {
+  var sheet = Sheet { grid }
+  changes = sheet.drag(:pencil, '#', path.map(((x, y)) => over(x, y))).finish()
+  Set.of(changes.map(change => (change.cell.x, change.cell.y)))
+}
+
+test "a tremble just after a corner doesn't bring the corner back for good" {
+  expect changed([(0, 0), (1, 0), (1, 1), (1, 0), (1, 1), (2, 1), (3, 1)])
+    == Set.of([(0, 0), (1, 1), (2, 1), (3, 1)])
+}
+
+test "a tremble leaves no dent in a straight line" {
+  expect changed([(0, 0), (1, 0), (1, 1), (1, 0), (2, 0), (3, 0)])
+    == Set.of([(0, 0), (1, 0), (2, 0), (3, 0)])
+}
+
+test "the step back restores the stray cell, and the corner that it displaced" {
+  var sheet = Sheet { grid: plain }
+  _ = sheet.drag(:pencil, 'o', [over(1, 1)])
+  var stroke = sheet.drag(:pencil, '#', [over(0, 0), over(1, 0), over(1, 1)])
+  expect stroke.add(over(1, 0), cell => sheet.get(cell)) == [
+    Paint<Char> { cell: Cell { x: 1, y: 1 }, value: 'o' },
+    Paint<Char> { cell: Cell { x: 1, y: 0 }, value: '#' },
+  ]
+}
+
+test "an overshoot before a turn goes, and so does the corner" {
+  expect changed([(0, 0), (2, 0), (1, 0), (1, 2)]) == Set.of([(0, 0), (1, 1), (1, 2)])
+}
+
+test "a spur at the start goes" {
+  expect changed([(1, 0), (0, 0), (1, 0), (1, 2)]) == Set.of([(1, 0), (1, 1), (1, 2)])
+}
+
+test "a spur at the end goes, but retracing keeps the far cell" {
+  expect changed([(0, 0), (3, 0), (2, 0)]) == Set.of([(0, 0), (1, 0), (2, 0)])
+  expect changed([(0, 0), (3, 0), (2, 0), (1, 0)]) == Set.of([(0, 0), (1, 0), (2, 0), (3, 0)])
+}
+
+test "a diagonal tremble goes" {
+  expect changed([(0, 0), (1, 1), (2, 2), (1, 1), (2, 1), (3, 1)])
+    == Set.of([(0, 0), (1, 1), (2, 1), (3, 1)])
+}
+
+test "a tremble onto a mirrored and wrapped image leaves no hole in it" {
+  path = [(0, 0), (0, 1), (-1, 1), (0, 1), (1, 1), (0, 1), (0, 2)]
+  expect changed(path, Grid { ..plain, mirror_x: true, wrap_x: true })
+    == Set.of([(0, 0), (0, 1), (0, 2), (5, 0), (5, 1), (5, 2)])
+}
+
+test "a tremble onto an older part of the stroke leaves no hole in it" {
+  expect changed([(0, 0), (3, 0), (1, 2), (1, 1), (1, 0), (1, 1), (0, 1)])
+    == Set.of([(0, 0), (1, 0), (2, 0), (3, 0), (2, 1), (1, 2), (0, 1)])
+}
