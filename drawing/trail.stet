@@ -8,7 +8,7 @@ import ./point { Point, has_no_gaps }
 pub type Trail { pub readonly points: List<Point>, pub readonly pointer: Point }
   claim @points.size >= 1 and has_no_gaps(@points)
   claim every i in 2..@points.size { not is_l_shaped(@points[i - 2], @points[i - 1], @points[i]) }
-  claim ends_at(@points, @pointer)
+  claim @points.last() == @pointer
 
 pub fn Trail.new(start: Point) -> Trail {
   claim result.points == [start] and result.pointer == start
@@ -68,9 +68,4 @@ spec fn is_l_shaped(a: Point, b: Point, c: Point) -> Bool {
 // Whether a later path has kept all of an earlier one, except perhaps its tip.
 pub spec fn continues(earlier: [Point], later: [Point]) -> Bool {
   later.size >= earlier.size and every i in 0..earlier.size - 1 { later[i] == earlier[i] }
-}
-
-// Whether a point is a path's tip, or the one before it.
-spec fn ends_at(path: [Point], point: Point) -> Bool {
-  path.get(path.size - 1) == point or path.get(path.size - 2) == point
 }
