@@ -1,5 +1,5 @@
 # pixeltools
-A Stet package that turns pointer movement into tidy cells on a coarse grid, for icon editors, cross-stitch charts and tile maps. It has a pencil that takes back doubled corners, lines with even steps and balanced ellipses, with optional mirroring and wraparound. You keep the picture, and its cells can hold any type that can be copied.
+A Stet package that turns pointer movement into tidy cells on a coarse grid, for icon editors, cross-stitch charts and tile maps. It has a pencil that takes back doubled corners and trembles, lines with even steps and balanced ellipses, with optional mirroring and wraparound. You keep the picture, and its cells can hold any type that can be copied.
 
 ## Using it
 Add it to your project with `stet add PATH/TO/THIS/FOLDER local/pixeltools`. Then make a `Stroke` when the pointer goes down, `add` each sample, and `finish` it when the pointer comes up.
@@ -44,7 +44,7 @@ A `Sample { x, y, shift, alt }` is measured in cells, so divide screen positions
 
 | Tool | Draws | With `shift` | With `alt` |
 |-|-|-|-|
-| `:pencil` | A path through the samples, without L-shaped corners | | |
+| `:pencil` | A path through the samples, without trembles or L-shaped corners | | |
 | `:line` | From the first sample to the latest, in steps that differ by at most one cell | Moves the end to the nearest cell that makes all the steps equal | |
 | `:ellipse` | The outline that fills the box between the first sample and the latest | Makes a circle | Centers it on the first sample |
 
@@ -57,9 +57,18 @@ A `Sample { x, y, shift, alt }` is measured in cells, so divide screen positions
 
 `add` fails with `OutOfReach` for a sample that's beyond the margin or isn't a number. The stroke is unchanged, and can go on.
 
+## How the pencil tidies a stroke
+It follows the pointer cell by cell, including the cells that join distant samples.
+- A step into a touching cell, straight or diagonal, and then straight back is a *tremble*. At once, the stroke is as it was before that step. The stray cell gets its earlier value, and a corner that it displaced comes back.
+- If the very next step goes on backward, into the cell that the pointer had come from (trembles left out), it's *retracing*. The last step out and back then counts after all, so the far cell is kept.
+- Corners are removed from the steps that remain. So the two latest cells can both be taken back, but no older one.
+- A cell that the rest of the stroke covers, directly or through a mirror or a wrap, stays.
+
+This has two limits. Movement can't show whether a one-cell spur was meant, so it goes, even at the stroke's start or end. And a pointer that circles among three or four cells, or goes back two, can still leave an L.
+
 ## What's proved
-- A pencil's preview is exactly the cells where one path lands, after clipping, wrapping and mirroring. That path has no gaps, never turns through an L-shaped corner, and has the latest sample's cell as one of its last two.
-- Each `add` paints ink on the cells that it gains, and the earlier value on those that it takes back, and paints nothing else. A pencil only ever takes back its path's last cell and that cell's images. `cancel` restores every covered cell.
+- A pencil's preview is exactly the cells where one path lands, after clipping, wrapping and mirroring. That path has no gaps, never turns through an L-shaped corner, and ends in the latest sample's cell.
+- Each `add` paints ink on the cells that it gains, and the earlier value on those that it takes back, and paints nothing else. A pencil only ever takes back its path's last two cells and their images. `cancel` restores every covered cell.
 - With any tool, the preview is inside the grid, and is exactly symmetric in each mirror, for odd and even sizes.
 - A finished change has just the cells of the preview, each once, with its earlier value and the ink.
 - A refused sample changes nothing.
@@ -68,7 +77,8 @@ A `Sample { x, y, shift, alt }` is measured in cells, so divide screen positions
 The proofs cover calls that return. They were checked with Int as the cell type, and take it that `value_at` only reads.
 
 ## What's only tested
-- Which cell a sample is in, which samples are refused, that a pencil's path passes within a cell of every sample, and that a trembling hand leaves no corner behind.
+- Which cell a sample is in, which samples are refused, and that a pencil's path passes within a cell of everywhere that the pointer went, trembles left out.
+- That a tremble leaves no trace, and that retracing keeps the far cell.
 - That a line's steps are even, and that Shift picks the nearest end with equal steps.
 - That an ellipse is closed, stays in its box, is round, and has no doubled cells except at the tips of a thin one.
 - That the line and ellipse tools preview just those points, and what the keys do to them.

@@ -66,7 +66,13 @@ pub type Stroke<T: Owned + Copy> {
   }
 
   // A pencil's preview is just where its trail lands, and a trail has no gaps or corners.
-  claim if @tool is :pencil { shows(@overlay, @grid, @trail?.points else []) }
+  claim if @tool is :pencil {
+    if @trail is some(trail) {
+      shows(@overlay, @grid, trail.settled(), trail.draft())
+    } else {
+      shows(@overlay, @grid, [], [])
+    }
+  }
 
 // Begins a stroke that will put `ink` in cells. It covers nothing until it has a sample.
 pub fn Stroke.new(grid: Grid, tool: Tool, take ink: T) -> Stroke<T> {
@@ -89,8 +95,11 @@ pub fn Stroke.add(edit self, sample: Sample, value_at: fn(Cell) -> T) -> List<Pa
     repaints(result, old @overlay.earlier, @overlay.earlier, old @overlay.ink)
   }
 
-  // A pencil keeps up with the pointer, and never loses a cell that it has moved on from.
-  claim if succeeds and @tool is :pencil { @trail?.pointer == point_at(@grid, sample.x, sample.y) }
+  // A pencil keeps up with the pointer, and never loses a cell that has settled.
+  claim if succeeds and @tool is :pencil {
+    @trail?.pointer() == point_at(@grid, sample.x, sample.y)
+  }
+
   claim every cell: Cell {
     if (old @overlay).is_settled(cell) { @overlay.is_settled(cell) }
   }
@@ -141,10 +150,10 @@ fn Stroke.draw_shape(edit self, points: [Point], value_at: fn(Cell) -> T) -> Lis
 
 fn Stroke.draw_freehand(edit self, to: Point, value_at: fn(Cell) -> T) -> List<Paint<T>> {
   var trail = @trail.take() else Trail.new(to)
-  old_tip = trail.points.size - 1
+  already_settled = trail.settled().size
   trail.extend(to)
-  settled = cells_under(@grid, trail.points[old_tip..trail.points.size - 1])
-  draft = cells_under(@grid, [trail.tip()])
+  settled = cells_under(@grid, trail.settled()[already_settled..])
+  draft = cells_under(@grid, trail.draft())
   @trail = trail
   @overlay.update(settled, draft, value_at)
 }
@@ -184,10 +193,16 @@ spec fn are_images(grid: Grid, a: Cell, b: Cell) -> Bool {
     or (grid.mirror_y and a.y + b.y == grid.height - 1 and a.x == b.x)
 }
 
-// Whether an overlay covers just the cells that a path lands on, with all but its tip settled.
-spec fn shows<T: Owned + Copy>(overlay: Overlay<T>, grid: Grid, path: [Point]) -> Bool {
+// Whether an overlay covers just the cells that a path lands on, with only its first part settled.
+spec fn shows<T: Owned + Copy>(
+  overlay: Overlay<T>,
+  grid: Grid,
+  settled: [Point],
+  draft: [Point],
+) -> Bool {
   every cell: Cell {
-    overlay.covers(cell) == (any i in 0..path.size { lands_on(grid, path[i], cell) })
-      and overlay.is_settled(cell) == (any i in 0..path.size - 1 { lands_on(grid, path[i], cell) })
+    overlay.is_settled(cell) == (any point in settled { lands_on(grid, point, cell) })
+      and overlay.covers(cell)
+        == (overlay.is_settled(cell) or any point in draft { lands_on(grid, point, cell) })
   }
 }

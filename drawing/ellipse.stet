@@ -34,9 +34,9 @@ fn quarter(width: Int, height: Int) -> List<Point> {
   middle = Point { x: (width - 1) / 2, y: (height - 1) / 2 }
   var trail = Trail.new(Point { x: middle.x, y: 0 })
   for y in 0..middle.y + 1 {
-    invariant trail.points[0].y == 0 and trail.pointer.x >= 0
+    invariant trail.kept[0].y == 0 and trail.pointer().x >= 0
 
-    above = trail.pointer.x
+    above = trail.pointer().x
     var x = above
 
     // The middle row is always full, or a thin ellipse would stop short of its box.
@@ -46,7 +46,7 @@ fn quarter(width: Int, height: Int) -> List<Point> {
     trail.extend(Point { x, y })
   }
 
-  trail.points
+  trail.points()
 }
 
 // Whether the middle of a cell is in the ellipse that touches the outer edges of a box. Distances

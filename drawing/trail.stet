@@ -1,54 +1,98 @@
-// A freehand path that takes back its L-shaped corners as it grows.
+// A freehand path that leaves out trembles and L-shaped corners as it grows.
 
 import ./lines
-import ./point { Point, has_no_gaps }
+import ./point { Point, has_no_gaps, touches }
 
-// Only the tip can still be taken back. Removing a corner leaves a diagonal step, and that can't
-// be an arm of another corner.
-pub type Trail { pub readonly points: List<Point>, pub readonly pointer: Point }
-  claim @points.size >= 1 and has_no_gaps(@points)
-  claim every i in 2..@points.size { not is_l_shaped(@points[i - 2], @points[i - 1], @points[i]) }
-  claim @points.last() == @pointer
+// The pointer's latest step isn't kept until the next one shows that it was meant, so a tremble
+// has nothing to undo. Of the kept points, only the tip can still be taken back. Removing a corner
+// leaves a diagonal step, and that can't be an arm of another corner.
+pub type Trail {
+  pub readonly kept: List<Point>,
+  came_from: Point?,  // Where the step to the tip began, even if that was removed as a corner.
+  latest: Move,
+}
+  claim @kept.size >= 1 and has_no_gaps(@kept) and has_no_corners(@kept)
+  claim if @latest is :step(point) | :tremble(point) { touches(@tip(), point) }
 
-pub fn Trail.new(start: Point) -> Trail {
-  claim result.points == [start] and result.pointer == start
+// What the pointer did last: nothing yet, a step from the tip to a point, or that and back again.
+type Move = start | step(Point) | tremble(Point)
 
-  Trail { points: [start], pointer: start }
+pub fn Trail.new(start: Point) -> Trail { Trail { kept: [start], came_from: none, latest: :start } }
+
+fn Trail.tip(self) -> Point { @kept[@kept.size - 1] }
+
+pub fn Trail.pointer(self) -> Point {
+  if @latest is :step(point) { point } else { @tip() }
 }
 
-pub fn Trail.tip(self) -> Point { @points[@points.size - 1] }
+// The path as it stands.
+pub fn Trail.points(self) -> List<Point> {
+  claim has_no_gaps(result) and has_no_corners(result)
+  claim result.last() == @pointer()
+
+  @settled() + @draft()
+}
+
+// The start of the path, which stays whatever the pointer does next.
+pub fn Trail.settled(self) -> [Point] { @kept[..@kept.size - 1] }
+
+// The rest of the path, which is one or two points that can still be taken back.
+pub fn Trail.draft(self) -> List<Point> {
+  claim 1 <= result.size <= 2
+
+  :step(point) = @latest else return [@tip()]
+  if turns_at_tip(@kept, point) { [point] } else { [@tip(), point] }
+}
 
 // Follows the pointer in a straight line.
 pub fn Trail.extend(edit self, to: Point) {
-  claim @pointer == to and @points[0] == old @points[0]
-  claim continues(old @points, @points)
+  claim @pointer() == to
+  claim continues(old @kept, @kept) and @kept[0] == old @kept[0]
 
-  path = lines.join(@pointer, to)
+  path = lines.join(@pointer(), to)
   for i in 1..path.size {
-    invariant @pointer == path[i - 1] and @points[0] == old @points[0]
+    invariant @pointer() == path[i - 1]
+    invariant continues(old @kept, @kept) and @kept[0] == old @kept[0]
 
-    // One step back is held until the pointer goes somewhere new. Otherwise a hand that trembled
-    // across a cell's edge would settle the tip, and it could no longer be removed as a corner.
-    next = path[i]
-    is_new = next != @tip() and @points.get(@points.size - 2) != next
-    if is_new {
-      is_beside_tip = (next.x - @tip().x).abs() <= 1 and (next.y - @tip().y).abs() <= 1
-      if not is_beside_tip { @points.push(@pointer) }
-      step(edit @points, next)
-    }
-
-    @pointer = next
+    @step(path[i])
   }
 }
 
-// Adds a point that's next to the tip. It takes the tip's place if that would be a corner.
-fn step(edit points: List<Point>, next: Point) {
-  size = points.size
-  if size >= 2 and is_corner(points[size - 2], points[size - 1], next) {
-    points[size - 1] = next
-  } else {
-    points.push(next)
+fn Trail.step(edit self, next: Point) {
+  proved require touches(@pointer(), next)
+
+  match @latest {
+    :step(stray) if next == @tip() => {
+      @latest = :tremble(stray)
+      return
+    }
+
+    :step(point) => {
+      @came_from = @tip()
+      keep(edit @kept, point)
+    }
+
+    // The pointer is retracing, so its step out and back counts after all.
+    :tremble(far) if next == @came_from => {
+      here = @tip()
+      @came_from = far
+      keep(edit @kept, far)
+      keep(edit @kept, here)
+    }
+
+    :start | :tremble(_) => {}
   }
+
+  @latest = :step(next)
+}
+
+// Adds a point that's next to the tip. It takes the tip's place if that would be a corner.
+fn keep(edit points: List<Point>, next: Point) {
+  if turns_at_tip(points, next) { points[points.size - 1] = next } else { points.push(next) }
+}
+
+fn turns_at_tip(points: [Point], next: Point) -> Bool {
+  points.size >= 2 and is_corner(points[points.size - 2], points[points.size - 1], next)
 }
 
 fn is_corner(before: Point, middle: Point, after: Point) -> Bool {
@@ -57,6 +101,10 @@ fn is_corner(before: Point, middle: Point, after: Point) -> Bool {
 }
 
 fn is_in_line(a: Point, b: Point) -> Bool { a.x == b.x or a.y == b.y }
+
+spec fn has_no_corners(path: [Point]) -> Bool {
+  every i in 2..path.size { not is_l_shaped(path[i - 2], path[i - 1], path[i]) }
+}
 
 // Whether a path through three points goes one cell sideways and one up or down, in either order.
 spec fn is_l_shaped(a: Point, b: Point, c: Point) -> Bool {
