@@ -68,6 +68,7 @@ This has two limits. Movement can't show whether a one-cell spur was meant, so i
 
 ## What's proved
 - A pencil's preview is exactly the cells where one path lands, after clipping, wrapping and mirroring. That path has no gaps, never turns through an L-shaped corner, and ends in the latest sample's cell.
+- Unless its step out began a retracing, a tremble leaves that path as it was. If the next step isn't backward, all that follows is what a steady hand would draw. Two steps onward and two back keep the far cell for good. Both are proved for steps from cell to cell. Turning samples into those steps is only tested.
 - Each `add` paints ink on the cells that it gains, and the earlier value on those that it takes back, and paints nothing else. A pencil only ever takes back its path's last two cells and their images. `cancel` restores every covered cell.
 - With any tool, the preview is inside the grid, and is exactly symmetric in each mirror, for odd and even sizes.
 - A finished change has just the cells of the preview, each once, with its earlier value and the ink.
@@ -78,7 +79,7 @@ The proofs cover calls that return. They were checked with Int as the cell type,
 
 ## What's only tested
 - Which cell a sample is in, which samples are refused, and that a pencil's path passes within a cell of everywhere that the pointer went, trembles left out.
-- That a tremble leaves no trace, and that retracing keeps the far cell.
+- That a pencil draws just what the rules above say, by comparison with a plain model, and that distant samples draw the same as the steps that join them.
 - That a line's steps are even, and that Shift picks the nearest end with equal steps.
 - That an ellipse is closed, stays in its box, is round, and has no doubled cells except at the tips of a thin one.
 - That the line and ellipse tools preview just those points, and what the keys do to them.

@@ -1,5 +1,7 @@
 // A freehand path that leaves out trembles and L-shaped corners as it grows.
 
+part trail_laws
+
 import ./lines
 import ./point { Point, has_no_gaps, touches }
 
@@ -12,7 +14,10 @@ pub type Trail {
   latest: Move,
 }
   claim @kept.size >= 1 and has_no_gaps(@kept) and has_no_corners(@kept)
-  claim if @latest is :step(point) | :tremble(point) { touches(@tip(), point) }
+  claim match @latest {
+    :start => @came_from is none
+    :step(point) | :tremble(point) => touches(@tip(), point) and point != @came_from
+  }
 
 // What the pointer did last: nothing yet, a step from the tip to a point, or that and back again.
 type Move = start | step(Point) | tremble(Point)

@@ -1,0 +1,42 @@
+// Rules about several steps of a trail. Each is proved to return true, and nothing calls them.
+
+part of trail
+
+// A step out and straight back leaves the path as it was. Unless the pointer then goes backward,
+// one more step leaves the whole trail as a steady hand would, so nothing later differs either.
+pub fn tremble_leaves_no_trace(trail: Trail, stray: Point, next: Point) -> Bool {
+  spec is_retracing = trail.latest is :tremble(_) and stray == trail.behind()
+
+  proved require touches(trail.pointer(), stray) and touches(trail.pointer(), next)
+  proved require not is_retracing
+  claim result
+
+  var steady = copy trail, shaky = copy trail
+  shaky.step(stray)
+  shaky.step(trail.pointer())
+  if shaky.points() != steady.points() { return false }
+  if next == trail.behind() { return true }
+
+  steady.step(next)
+  shaky.step(next)
+  shaky == steady
+}
+
+// Two steps out and two back settle the far point, so it stays whatever the pointer does next.
+pub fn retracing_keeps_the_far_point(trail: Trail, near: Point, far: Point) -> Bool {
+  proved require touches(trail.pointer(), near) and touches(near, far)
+  proved require near != trail.behind() and far != trail.pointer()
+  claim result
+
+  var retraced = copy trail
+  retraced.step(near)
+  retraced.step(far)
+  retraced.step(near)
+  retraced.step(trail.pointer())
+  retraced.settled().last() == far
+}
+
+// Where the pointer came from, with trembles left out.
+fn Trail.behind(self) -> Point? {
+  if @latest is :step(_) { @tip() } else { @came_from }
+}
