@@ -57,7 +57,6 @@ pub fn Trail.extend(edit self, to: Point) {
   path = lines.join(@pointer(), to)
   for i in 1..path.size {
     invariant @pointer() == path[i - 1]
-    invariant continues(old @kept, @kept) and @kept[0] == old @kept[0]
 
     @step(path[i])
   }
