@@ -22,7 +22,11 @@ pub type Trail {
 // What the pointer did last: nothing yet, a step from the tip to a point, or that and back again.
 type Move = start | step(Point) | tremble(Point)
 
-pub fn Trail.new(start: Point) -> Trail { Trail { kept: [start], came_from: none, latest: :start } }
+pub fn Trail.new(start: Point) -> Trail {
+  claim result.points() == [start] and result.pointer() == start
+
+  Trail { kept: [start], came_from: none, latest: :start }
+}
 
 fn Trail.tip(self) -> Point { @kept[@kept.size - 1] }
 
