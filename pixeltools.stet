@@ -161,6 +161,7 @@ fn Stroke.draw_freehand(edit self, to: Point, value_at: fn(Cell) -> T) -> List<P
 // Returns every cell that the stroke covers so far, each once.
 pub fn Stroke.preview(self) -> List<Cell> {
   claim every cell: Cell { result.has(cell) == @overlay.covers(cell) }
+  claim result.all_distinct(cell => cell)
 
   @overlay.earlier.keys()
 }

@@ -93,14 +93,15 @@ pub fn Overlay.changes(self) -> List<Change<T>> {
 }
 
 // Whether the paints are those that take a picture from one set of covered cells to the next: ink
-// for each cell that's gained, the earlier value for each that's lost, and nothing else.
+// for each cell that's gained, the earlier value for each that's lost, each once, and nothing else.
 pub spec fn repaints<T: Owned + Copy>(
   paints: [Paint<T>],
   before: Map<Cell, T>,
   after: Map<Cell, T>,
   ink: T,
 ) -> Bool {
-  (every paint in paints { identical(paint.value, before.get(paint.cell) else ink) })
+  paints.all_distinct(paint => paint.cell)
+    and (every paint in paints { identical(paint.value, before.get(paint.cell) else ink) })
     and every cell: Cell {
       (any paint in paints { paint.cell == cell }) == (before.has(cell) != after.has(cell))
     }
