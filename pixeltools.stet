@@ -6,7 +6,7 @@
 pub module
 
 import ./drawing/ellipse
-import ./drawing/grid as grids { cells_under, lands_on, point_at }
+import ./drawing/grid as grids { cells_under, holds, is_in_reach, lands_on, point_at }
 import ./drawing/lines
 import ./drawing/overlay as overlays { Overlay, repaints }
 import ./drawing/point { Point }
@@ -89,7 +89,7 @@ pub fn Stroke.new(grid: Grid, tool: Tool, take ink: T) -> Stroke<T> {
 // the preview may be painted straight into that picture. A refused sample changes nothing.
 pub fn Stroke.add(edit self, sample: Sample, value_at: fn(Cell) -> T) -> List<Paint<T>>
     fails OutOfReach {
-  claim fails == (point_at(@grid, sample.x, sample.y) is none)
+  claim succeeds == is_in_reach(@grid, sample.x, sample.y)
   claim if fails { identical(self, old self) }
   claim if succeeds {
     repaints(result, old @overlay.earlier, @overlay.earlier, old @overlay.ink)
@@ -97,7 +97,7 @@ pub fn Stroke.add(edit self, sample: Sample, value_at: fn(Cell) -> T) -> List<Pa
 
   // A pencil keeps up with the pointer, and never loses a cell that has settled.
   claim if succeeds and @tool is :pencil {
-    @trail?.pointer() == point_at(@grid, sample.x, sample.y)
+    @trail is some(trail) and holds(trail.pointer(), sample.x, sample.y)
   }
 
   claim every cell: Cell {

@@ -26,10 +26,31 @@ pub data Grid {
 
 // Returns the point that holds a position, or none if it's beyond the margin or isn't a number.
 pub fn point_at(grid: Grid, x: F64, y: F64) -> Point? {
+  claim (result is not none) == is_in_reach(grid, x, y)
+  claim if result is some(point) { holds(point, x, y) }
+
   Point {
-    x: try x.floor().to_int(-grid.margin, grid.width + grid.margin - 1),
-    y: try y.floor().to_int(-grid.margin, grid.height + grid.margin - 1),
+    x: try coordinate(x, grid.width, grid.margin),
+    y: try coordinate(y, grid.height, grid.margin),
   }
+}
+
+// Rounds down without `floor`, of which the prover can't tell that it keeps a whole number.
+fn coordinate(position: F64, size: Side, margin: Margin) -> Int? {
+  if not (F64(-margin) <= position < F64(size + margin)) { return none }
+  whole = try position.to_int()
+  if F64(whole) > position { whole - 1 } else { whole }
+}
+
+// Whether a position is on the grid or in its margin. One that isn't a number is in neither.
+pub spec fn is_in_reach(grid: Grid, x: F64, y: F64) -> Bool {
+  F64(-grid.margin) <= x < F64(grid.width + grid.margin)
+    and F64(-grid.margin) <= y < F64(grid.height + grid.margin)
+}
+
+// A point's square has its left and top edges, but not its right and bottom ones.
+pub spec fn holds(point: Point, x: F64, y: F64) -> Bool {
+  F64(point.x) <= x < F64(point.x + 1) and F64(point.y) <= y < F64(point.y + 1)
 }
 
 // Returns the cells that some points land on, with their mirror images.

@@ -22,3 +22,15 @@ test "two mirrors make four images, and fewer on an axis" {
   expect landing(grid, 1, 0) == [(1, 0), (1, 3), (3, 0), (3, 3)]
   expect landing(grid, 2, 1) == [(2, 1), (2, 2)]
 }
+
+test "a cell has its left and top edges, and reach ends at the margin's" {
+  grid = Grid { width: each(4, max_span), height: 3, margin: each(0, 2, max_span) }
+  x = each(-grid.margin - 1, -grid.margin, -1, 0, 1, grid.width + grid.margin - 1)
+  is_near = x >= -grid.margin
+  position = F64(x) + each(0.0, 1e-7, 0.5, 1.0 - 1e-7)
+  expect point_at(grid, position, 2.0) == if is_near { at(x, 2) } else { none }
+  expect point_at(grid, F64(grid.width + grid.margin), 2.0) is none
+  expect point_at(grid, 0.0, F64(3 + grid.margin)) is none
+}
+
+expect point_at(Grid { width: 4, height: 3 }, -0.0, -1e-300) == at(0, -1)
