@@ -1,5 +1,7 @@
 // Straight lines between points.
 
+part lines_lemmas
+
 import ./point { Point, has_no_gaps }
 
 // Returns the points that are nearest to the true line, with both of its ends. Its first and last
@@ -17,13 +19,16 @@ pub fn join(from: Point, to: Point) -> List<Point> {
 pub fn even_line(from: Point, to: Point) -> List<Point> {
   claim result.first() == from and result.last() == to
   claim has_no_gaps(result)
+  claim steps_differ_by_at_most(result, if allows_equal_steps(from, to) { 0 } else { 1 })
 
   (along, across) = extents(from, to)
   length = along + 1
   steps = across + 1
 
   // The line is cut into equal steps, and each cell goes to the one that its middle is in.
-  List.filled_by(length, i => toward(from, to, i, (2 * i + 1) * steps / (2 * length)))
+  line = List.filled_by(length, i => toward(from, to, i, (2 * i + 1) * steps / (2 * length)))
+  proof cut_is_even(line, from, to)
+  line
 }
 
 // Returns the point nearest to `to` at which an even line's steps all have the same length.
@@ -63,4 +68,32 @@ fn toward(from: Point, to: Point, along: Int, across: Int) -> Point {
     x: if to.x < from.x { from.x - dx } else { from.x + dx },
     y: if to.y < from.y { from.y - dy } else { from.y + dy },
   }
+}
+
+// A line's steps are its rows if it's shallow, and its columns if it's steep. The others hold one
+// point each.
+pub spec fn steps_differ_by_at_most(line: [Point], limit: Int) -> Bool {
+  every a in line {
+    every b in line {
+      row_size(line, a.y) - row_size(line, b.y) <= limit
+        and column_size(line, a.x) - column_size(line, b.x) <= limit
+    }
+  }
+}
+
+spec fn row_size(line: [Point], y: Int) -> Int { line.count(point => point.y == y) }
+
+spec fn column_size(line: [Point], x: Int) -> Int { line.count(point => point.x == x) }
+
+// Whether the cells of a line between two points can be shared equally among its steps.
+pub spec fn allows_equal_steps(from: Point, to: Point) -> Bool {
+  cell_count(from, to) % step_count(from, to) == 0
+}
+
+spec fn cell_count(from: Point, to: Point) -> Int {
+  max((to.x - from.x).abs(), (to.y - from.y).abs()) + 1
+}
+
+spec fn step_count(from: Point, to: Point) -> Int {
+  min((to.x - from.x).abs(), (to.y - from.y).abs()) + 1
 }
