@@ -33,20 +33,32 @@ pub fn even_line(from: Point, to: Point) -> List<Point> {
 
 // Returns the point nearest to `to` at which an even line's steps all have the same length.
 pub fn snapped_end(from: Point, to: Point) -> Point {
+  claim is_nearest_snap(result, from, to)
+
   (along, across) = extents(from, to)
   length = along + 1
 
   // The pointer's own count of steps wins a tie, or the line would flicker as it's dragged along.
   var best = across + 1
-  for steps in 1..=length {
+  for steps in 1..length + 1 {
+    invariant 1 <= best <= length
+    invariant every tried in 1..steps {
+      exact_miss(length, across + 1, best) <= exact_miss(length, across + 1, tried)
+    }
+
     if miss(length, across + 1, steps) < miss(length, across + 1, best) { best = steps }
   }
 
-  toward(from, to, nearest_multiple(length, best) - 1, best - 1)
+  end = toward(from, to, nearest_multiple(length, best) - 1, best - 1)
+  proof snap_is_nearest(end, from, to, best)
+  end
 }
 
 // The square of the distance by which a line's end moves, if it's snapped to a count of steps.
 fn miss(length: Int, wanted_steps: Int, steps: Int) -> Int {
+  proved require steps >= 1
+  claim result == exact_miss(length, wanted_steps, steps)
+
   (nearest_multiple(length, steps) - length).pow(2) + (steps - wanted_steps).pow(2)
 }
 
@@ -89,6 +101,19 @@ spec fn column_size(line: [Point], x: Int) -> Int { line.count(point => point.x 
 pub spec fn allows_equal_steps(from: Point, to: Point) -> Bool {
   cell_count(from, to) % step_count(from, to) == 0
 }
+
+// Whether a line to `end` has equal steps, and no other such end is nearer to the pointer.
+pub spec fn is_nearest_snap(end: Point, from: Point, pointer: Point) -> Bool {
+  allows_equal_steps(from, end) and every other: Point {
+    if allows_equal_steps(from, other) {
+      square_distance(end, pointer) <= square_distance(other, pointer)
+    }
+  }
+}
+
+spec fn square_distance(a: Point, b: Point) -> Int { square(a.x - b.x) + square(a.y - b.y) }
+
+spec fn square(n: Int) -> Int { n * n }
 
 spec fn cell_count(from: Point, to: Point) -> Int {
   max((to.x - from.x).abs(), (to.y - from.y).abs()) + 1

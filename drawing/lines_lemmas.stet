@@ -110,3 +110,123 @@ proof fn cut_is_even(line: [Point], from: Point, to: Point) {
     count_step(line, from, to, i)
   }
 }
+
+spec fn snapped_length(length: Int, steps: Int) -> Int {
+  require steps >= 1
+
+  (length + (steps - 1) / 2) / steps * steps
+}
+
+spec fn exact_miss(length: Int, wanted_steps: Int, steps: Int) -> Int {
+  require steps >= 1
+
+  square(snapped_length(length, steps) - length) + square(steps - wanted_steps)
+}
+
+proof fn square_grows(a: Int, b: Int) {
+  require a.abs() <= b.abs()
+  claim 0 <= square(a) <= square(b)
+
+  mul_monotonic(a.abs(), b.abs(), a.abs())
+  mul_monotonic(a.abs(), b.abs(), b.abs())
+}
+
+proof fn squares_match(a: Int, b: Int) {
+  require a == b or a == -b
+  claim square(a) == square(b)
+}
+
+proof fn snapped_length_is_a_multiple(length: Int, steps: Int) {
+  require 1 <= steps <= length
+  claim snapped_length(length, steps) >= steps and snapped_length(length, steps) % steps == 0
+
+  quotient_bound(length + (steps - 1) / 2, steps, 1)
+  index_splits((length + (steps - 1) / 2) / steps, 0, steps)
+}
+
+proof fn snapped_length_is_nearest(length: Int, steps: Int, other: Int) {
+  require steps >= 1, length >= 1, other >= 0, other % steps == 0
+  claim square(snapped_length(length, steps) - length) <= square(other - length)
+
+  snapped = snapped_length(length, steps)
+  run = (length + (steps - 1) / 2) / steps
+  prove 2 * (snapped - length).abs() <= steps
+  if other / steps < run { mul_monotonic(other / steps + 1, run, steps) }
+  if other / steps > run { mul_monotonic(run + 1, other / steps, steps) }
+  square_grows(snapped - length, other - length)
+}
+
+// Pairing the longer sides with each other is never worse than pairing each with a shorter one.
+proof fn sorted_pairs_are_nearer(a: Int, b: Int, c: Int, d: Int) {
+  claim square(max(a, b) - max(c, d)) + square(min(a, b) - min(c, d))
+    <= square(a - c) + square(b - d)
+
+  if a >= b and c < d { mul_nonnegative(a - b, d - c) }
+  if a < b and c >= d { mul_nonnegative(b - a, c - d) }
+}
+
+// An end in another direction is no nearer than its reflection in the pointer's own direction.
+proof fn reflection_is_nearer(other: Point, from: Point, to: Point) {
+  claim square(cell_count(from, other) - cell_count(from, to))
+      + square(step_count(from, other) - step_count(from, to))
+    <= square_distance(other, to)
+
+  (other_x, other_y) = ((other.x - from.x).abs(), (other.y - from.y).abs())
+  (to_x, to_y) = ((to.x - from.x).abs(), (to.y - from.y).abs())
+  square_grows(other_x - to_x, other.x - to.x)
+  square_grows(other_y - to_y, other.y - to.y)
+  sorted_pairs_are_nearer(other_x, other_y, to_x, to_y)
+}
+
+// An end with more steps than the pointer has cells is no nearer than the plain diagonal.
+proof fn some_count_is_as_near(other: Point, from: Point, to: Point) {
+  require allows_equal_steps(from, other)
+
+  spec length = cell_count(from, to)
+  spec wanted = step_count(from, to)
+  claim exact_miss(length, wanted, min(step_count(from, other), length))
+    <= square_distance(other, to)
+
+  reflection_is_nearer(other, from, to)
+  if step_count(from, other) <= length {
+    snapped_length_is_nearest(length, step_count(from, other), cell_count(from, other))
+  } else {
+    index_splits(1, (length - 1) / 2, length)
+    prove snapped_length(length, length) == length
+    square_grows(0, cell_count(from, other) - length)
+    square_grows(length - wanted, step_count(from, other) - wanted)
+  }
+}
+
+proof fn snap_is_nearest(end: Point, from: Point, to: Point, best: Int) {
+  spec length = cell_count(from, to)
+  spec wanted = step_count(from, to)
+
+  require 1 <= best <= length
+  require every tried in 1..length + 1 {
+    exact_miss(length, wanted, best) <= exact_miss(length, wanted, tried)
+  }
+
+  require is_moved(end, from, to, snapped_length(length, best) - 1, best - 1)
+
+  claim is_nearest_snap(end, from, to)
+
+  snapped_length_is_a_multiple(length, best)
+  prove cell_count(from, end) == snapped_length(length, best) and step_count(from, end) == best
+  prove square_distance(end, to) == exact_miss(length, wanted, best) by {
+    (along, across) = (snapped_length(length, best) - length, best - wanted)
+    if is_steep(from, to) {
+      squares_match(end.y - to.y, along)
+      squares_match(end.x - to.x, across)
+    } else {
+      squares_match(end.x - to.x, along)
+      squares_match(end.y - to.y, across)
+    }
+  }
+
+  prove every other: Point {
+    if allows_equal_steps(from, other) { square_distance(end, to) <= square_distance(other, to) }
+  } by {
+    some_count_is_as_near(other, from, to)
+  }
+}
