@@ -2,24 +2,23 @@
 
 part lines_lemmas
 
-import ./point { Point, has_no_gaps }
+import ./point { Point, has_no_gaps, is_in_box }
 
 // Returns the points that are nearest to the true line, with both of its ends. Its first and last
 // steps are about half as long as the others, so that two joins in a row meet in a whole step.
 pub fn join(from: Point, to: Point) -> List<Point> {
-  claim result.first() == from and result.last() == to
-  claim has_no_gaps(result)
+  claim is_join(result, from, to)
 
   if from == to { return [from] }
   (along, across) = extents(from, to)
-  List.filled_by(along + 1, i => toward(from, to, i, (2 * i * across + along) / (2 * along)))
+  line = List.filled_by(along + 1, i => toward(from, to, i, (2 * i * across + along) / (2 * along)))
+  proof rounded_is_straight(line, from, to)
+  line
 }
 
 // Returns a line whose steps, including its first and last, differ in length by at most one cell.
 pub fn even_line(from: Point, to: Point) -> List<Point> {
-  claim result.first() == from and result.last() == to
-  claim has_no_gaps(result)
-  claim steps_differ_by_at_most(result, if allows_equal_steps(from, to) { 0 } else { 1 })
+  claim is_even_line(result, from, to)
 
   (along, across) = extents(from, to)
   length = along + 1
@@ -27,6 +26,7 @@ pub fn even_line(from: Point, to: Point) -> List<Point> {
 
   // The line is cut into equal steps, and each cell goes to the one that its middle is in.
   line = List.filled_by(length, i => toward(from, to, i, (2 * i + 1) * steps / (2 * length)))
+  proof cut_is_straight(line, from, to)
   proof cut_is_even(line, from, to)
   line
 }
@@ -82,9 +82,40 @@ fn toward(from: Point, to: Point, along: Int, across: Int) -> Point {
   }
 }
 
+pub spec fn is_join(line: [Point], from: Point, to: Point) -> Bool {
+  connects(line, from, to) and is_straight(line, from, to, half_cells: 1)
+}
+
+pub spec fn is_even_line(line: [Point], from: Point, to: Point) -> Bool {
+  connects(line, from, to)
+    and is_straight(line, from, to, half_cells: 2)
+    and steps_differ_by_at_most(line, if allows_equal_steps(from, to) { 0 } else { 1 })
+}
+
+// Whether a line runs from one point to another with no gaps, no spare points and no overshoot.
+spec fn connects(line: [Point], from: Point, to: Point) -> Bool {
+  line.first() == from
+    and line.last() == to
+    and has_no_gaps(line)
+    and line.size == cell_count(from, to)
+    and every point in line { is_in_box(point, from, to) }
+}
+
+// Whether a line stays within some half cells of the true one.
+spec fn is_straight(line: [Point], from: Point, to: Point, half_cells: Int) -> Bool {
+  every point in line {
+    2 * drift(point, from, to) <= half_cells * (cell_count(from, to) - 1)
+  }
+}
+
+// How far a point is from the true line on the shorter axis, times the distance on the longer one.
+spec fn drift(point: Point, from: Point, to: Point) -> Int {
+  ((point.x - from.x) * (to.y - from.y) - (point.y - from.y) * (to.x - from.x)).abs()
+}
+
 // A line's steps are its rows if it's shallow, and its columns if it's steep. The others hold one
 // point each.
-pub spec fn steps_differ_by_at_most(line: [Point], limit: Int) -> Bool {
+spec fn steps_differ_by_at_most(line: [Point], limit: Int) -> Bool {
   every a in line {
     every b in line {
       row_size(line, a.y) - row_size(line, b.y) <= limit

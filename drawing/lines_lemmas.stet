@@ -111,6 +111,74 @@ proof fn cut_is_even(line: [Point], from: Point, to: Point) {
   }
 }
 
+proof fn drift_of_move(point: Point, from: Point, to: Point, along: Int, across: Int) {
+  require is_moved(point, from, to, along, across)
+  claim drift(point, from, to)
+    == (along * (step_count(from, to) - 1) - across * (cell_count(from, to) - 1)).abs()
+}
+
+proof fn cut_drifts_little(index: Int, length: Int, steps: Int) {
+  require 0 <= index < length, 1 <= steps <= length
+  claim (index * (steps - 1) - step_at(index, length, steps) * (length - 1)).abs() <= length - 1
+
+  step = step_at(index, length, steps)
+  rest = (2 * index + 1) * steps - 2 * length * step
+  gap = index * (steps - 1) - step * (length - 1)
+  prove 2 * length * gap
+    == rest * (length - 1) - 2 * index * (length - steps) - steps * (length - 1)
+  mul_monotonic(rest, 2 * length, length - 1)
+  mul_nonnegative(rest, length - 1)
+  mul_monotonic(index, length - 1, length - steps)
+  mul_nonnegative(index, length - steps)
+  mul_nonnegative(steps, length - 1)
+  if gap >= length { mul_monotonic(length, gap, length) }
+  if gap <= -length { mul_monotonic(gap, -length, length) }
+}
+
+proof fn cut_is_straight(line: [Point], from: Point, to: Point) {
+  require is_cut(line, from, to)
+  claim connects(line, from, to) and is_straight(line, from, to, 2)
+
+  steps = step_count(from, to)
+  prove step_at(0, line.size, steps) == 0 and step_at(line.size - 1, line.size, steps) == steps - 1
+  prove every i in 0..line.size { 0 <= step_at(i, line.size, steps) < steps }
+  prove every i in 1..line.size {
+    0 <= step_at(i, line.size, steps) - step_at(i - 1, line.size, steps) <= 1
+  }
+
+  prove every i in 0..line.size { drift(line[i], from, to) <= line.size - 1 } by {
+    drift_of_move(line[i], from, to, i, step_at(i, line.size, step_count(from, to)))
+    cut_drifts_little(i, line.size, step_count(from, to))
+  }
+}
+
+spec fn rounded_at(index: Int, along: Int, across: Int) -> Int {
+  require along >= 1
+
+  (2 * index * across + along) / (2 * along)
+}
+
+proof fn rounded_is_straight(line: [Point], from: Point, to: Point) {
+  spec along = cell_count(from, to) - 1
+  spec across = step_count(from, to) - 1
+
+  require from != to, line.size == along + 1
+  require every i in 0..line.size { is_moved(line[i], from, to, i, rounded_at(i, along, across)) }
+
+  claim is_join(line, from, to)
+
+  prove rounded_at(0, along, across) == 0 and rounded_at(along, along, across) == across
+  prove every i in 0..line.size { 0 <= rounded_at(i, along, across) <= across }
+  prove every i in 1..line.size {
+    0 <= rounded_at(i, along, across) - rounded_at(i - 1, along, across) <= 1
+  }
+
+  prove every i in 0..line.size { 2 * drift(line[i], from, to) <= along } by {
+    drift_of_move(line[i], from, to, i, rounded_at(i, along, across))
+    mul_nonnegative(i, across)
+  }
+}
+
 spec fn snapped_length(length: Int, steps: Int) -> Int {
   require steps >= 1
 

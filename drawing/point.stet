@@ -10,3 +10,8 @@ pub spec fn touches(a: Point, b: Point) -> Bool {
 pub spec fn has_no_gaps(path: [Point]) -> Bool {
   every i in 1..path.size { touches(path[i - 1], path[i]) }
 }
+
+// Whether a point is in the box that has two others at opposite corners.
+pub spec fn is_in_box(point: Point, a: Point, b: Point) -> Bool {
+  min(a.x, b.x) <= point.x <= max(a.x, b.x) and min(a.y, b.y) <= point.y <= max(a.y, b.y)
+}
