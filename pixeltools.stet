@@ -51,8 +51,9 @@ pub type Stroke<T: Owned + Copy> {
   grid: Grid,
   tool: Tool,
   overlay: Overlay<T>,
-  start: Point? = none,  // Where the first sample was.
-  trail: Trail? = none,  // Where a pencil has been.
+  start: Point? = none,                            // Where the first sample was.
+  trail: Trail? = none,                            // Where a pencil has been.
+  shape: ProofOnly<List<Point>> = proof_only([]),  // The latest line or ellipse.
 }
   // The preview is inside the grid, and is exactly symmetric.
   claim every cell: Cell {
@@ -74,10 +75,13 @@ pub type Stroke<T: Owned + Copy> {
     }
   }
 
+  // Any other tool's preview is just where its latest shape lands.
+  claim if @tool is not :pencil { shows(@overlay, @grid, [], @shape) }
+
 // Begins a stroke that will put `ink` in cells. It covers nothing until it has a sample.
 pub fn Stroke.new(grid: Grid, tool: Tool, take ink: T) -> Stroke<T> {
   claim result.overlay.earlier.is_empty() and identical(result.overlay.ink, old ink)
-  claim result.grid == grid and result.tool == tool
+  claim result.grid == grid and result.tool == tool and result.start is none
 
   Stroke { grid, tool, overlay: Overlay.new(ink) }
 }
@@ -104,6 +108,17 @@ pub fn Stroke.add(edit self, sample: Sample, value_at: fn(Cell) -> T) -> List<Pa
     if (old @overlay).is_settled(cell) { @overlay.is_settled(cell) }
   }
 
+  // A shape goes from the first sample to this one, as this one's keys say.
+  spec pointer = point_at(old @grid, sample.x, sample.y)
+  claim if succeeds {
+    pointer is some(latest) and holds(latest, sample.x, sample.y)
+  }
+
+  claim if succeeds { @start == ((old @start) else pointer) }
+  claim if @tool is :line and @start is some(first) and pointer is some(latest) {
+    is_dragged_line(@shape, first, latest, sample)
+  }
+
   claim every cell, value in @overlay.earlier {
     identical(value, (old @overlay.earlier).get(cell) else value_at(cell))
   }
@@ -123,6 +138,8 @@ pub fn Stroke.add(edit self, sample: Sample, value_at: fn(Cell) -> T) -> List<Pa
 }
 
 fn line_points(start: Point, pointer: Point, keys: Sample) -> List<Point> {
+  claim is_dragged_line(result, start, pointer, keys)
+
   lines.even_line(start, if keys.shift { lines.snapped_end(start, pointer) } else { pointer })
 }
 
@@ -144,11 +161,24 @@ fn square_corner(start: Point, pointer: Point) -> Point {
 // Nothing of a shape is settled, since the next sample replaces all of it.
 fn Stroke.draw_shape(edit self, points: [Point], value_at: fn(Cell) -> T) -> List<Paint<T>> {
   proved require @tool is not :pencil
+  claim @shape == points
+  claim moves_on(old @overlay, @overlay, result)
+  claim every cell, value in @overlay.earlier {
+    identical(value, (old @overlay.earlier).get(cell) else value_at(cell))
+  }
 
+  @shape = proof_only(points)
   @overlay.update(Set(), cells_under(@grid, points), value_at)
 }
 
 fn Stroke.draw_freehand(edit self, to: Point, value_at: fn(Cell) -> T) -> List<Paint<T>> {
+  proved require @tool is :pencil
+  claim @trail?.pointer() == to
+  claim moves_on(old @overlay, @overlay, result)
+  claim every cell, value in @overlay.earlier {
+    identical(value, (old @overlay.earlier).get(cell) else value_at(cell))
+  }
+
   var trail = @trail.take() else Trail.new(to)
   already_settled = trail.settled().size
   trail.extend(to)
@@ -186,6 +216,26 @@ pub fn Stroke.cancel(take self) -> List<Paint<T>> {
   claim repaints(result, old @overlay.earlier, Map(), old @overlay.ink)
 
   @overlay.earlier.map((cell, value) => Paint { cell, value })
+}
+
+// A line ends under the pointer, or with Shift, at the nearest point that makes its steps equal.
+spec fn is_dragged_line(line: [Point], start: Point, pointer: Point, keys: Sample) -> Bool {
+  end = line.last() else return false
+  lines.is_even_line(line, start, end)
+    and if keys.shift { lines.is_nearest_snap(end, start, pointer) } else { end == pointer }
+}
+
+// Whether an overlay has kept its ink and its settled cells, and some paints show what changed.
+spec fn moves_on<T: Owned + Copy>(
+  before: Overlay<T>,
+  after: Overlay<T>,
+  paints: [Paint<T>],
+) -> Bool {
+  identical(after.ink, before.ink)
+    and repaints(paints, before.earlier, after.earlier, before.ink)
+    and every cell: Cell {
+      if before.is_settled(cell) { after.is_settled(cell) }
+    }
 }
 
 // Whether one of a grid's mirrors takes a cell to another.
