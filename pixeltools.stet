@@ -10,7 +10,8 @@ import ./drawing/grid as grids { cells_under, holds, is_in_reach, lands_on, poin
 import ./drawing/lines
 import ./drawing/overlay as overlays { Overlay, repaints }
 import ./drawing/point { Point }
-import ./drawing/trail { Trail }
+import ./drawing/tidying { tidied }
+import ./drawing/trail { Trail, walks_on }
 
 // `Grid { width, height }`, with optional mirror_x, mirror_y, wrap_x, wrap_y and margin.
 pub type Grid = grids.Grid
@@ -75,13 +76,21 @@ pub type Stroke<T: Owned + Copy> {
     }
   }
 
+  // That's the pointer's whole walk, with only its trembles and corners left out.
+  claim if @tool is :pencil and @trail is some(trail) {
+    every cell: Cell {
+      @overlay.covers(cell) == any point in tidied(trail.walk) { lands_on(@grid, point, cell) }
+    }
+  }
+
   // Any other tool's preview is just where its latest shape lands.
   claim if @tool is not :pencil { shows(@overlay, @grid, [], @shape) }
 
 // Begins a stroke that will put `ink` in cells. It covers nothing until it has a sample.
 pub fn Stroke.new(grid: Grid, tool: Tool, take ink: T) -> Stroke<T> {
   claim result.overlay.earlier.is_empty() and identical(result.overlay.ink, old ink)
-  claim result.grid == grid and result.tool == tool and result.start is none
+  claim result.grid == grid and result.tool == tool
+  claim result.start is none and result.trail is none
 
   Stroke { grid, tool, overlay: Overlay.new(ink) }
 }
@@ -108,12 +117,15 @@ pub fn Stroke.add(edit self, sample: Sample, value_at: fn(Cell) -> T) -> List<Pa
     if (old @overlay).is_settled(cell) { @overlay.is_settled(cell) }
   }
 
-  // A shape goes from the first sample to this one, as this one's keys say.
   spec pointer = point_at(old @grid, sample.x, sample.y)
   claim if succeeds {
     pointer is some(latest) and holds(latest, sample.x, sample.y)
   }
 
+  // A pencil walks straight from the sample before to this one.
+  claim if @tool is :pencil and pointer is some(latest) { follows(old @trail, @trail, latest) }
+
+  // A shape goes from the first sample to this one, as this one's keys say.
   claim if succeeds { @start == ((old @start) else pointer) }
   claim if @tool is :line and @start is some(first) and pointer is some(latest) {
     is_dragged_line(@shape, first, latest, sample)
@@ -173,7 +185,7 @@ fn Stroke.draw_shape(edit self, points: [Point], value_at: fn(Cell) -> T) -> Lis
 
 fn Stroke.draw_freehand(edit self, to: Point, value_at: fn(Cell) -> T) -> List<Paint<T>> {
   proved require @tool is :pencil
-  claim @trail?.pointer() == to
+  claim @trail?.pointer() == to and follows(old @trail, @trail, to)
   claim moves_on(old @overlay, @overlay, result)
   claim every cell, value in @overlay.earlier {
     identical(value, (old @overlay.earlier).get(cell) else value_at(cell))
@@ -184,6 +196,7 @@ fn Stroke.draw_freehand(edit self, to: Point, value_at: fn(Cell) -> T) -> List<P
   trail.extend(to)
   settled = cells_under(@grid, trail.settled()[already_settled..])
   draft = cells_under(@grid, trail.draft())
+  proof trail.is_tidied()
   @trail = trail
   @overlay.update(settled, draft, value_at)
 }
@@ -216,6 +229,12 @@ pub fn Stroke.cancel(take self) -> List<Paint<T>> {
   claim repaints(result, old @overlay.earlier, Map(), old @overlay.ink)
 
   @overlay.earlier.map((cell, value) => Paint { cell, value })
+}
+
+// Whether a pencil's walk has begun at a point, or gone on to it in a straight line.
+spec fn follows(before: Trail?, after: Trail?, to: Point) -> Bool {
+  trail = after else return false
+  if before is some(earlier) { walks_on(earlier.walk, trail.walk, to) } else { trail.walk == [to] }
 }
 
 // A line ends under the pointer, or with Shift, at the nearest point that makes its steps equal.

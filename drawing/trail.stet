@@ -4,6 +4,7 @@ part trail_laws
 
 import ./lines
 import ./point { Point, has_no_gaps, touches }
+import ./tidying { Progress, is_l_shaped, next_to_last, progress, tidied, without_corners }
 
 // The pointer's latest step isn't kept until the next one shows that it was meant, so a tremble
 // has nothing to undo. Of the kept points, only the tip can still be taken back. Removing a corner
@@ -12,20 +13,24 @@ pub type Trail {
   pub readonly kept: List<Point>,
   came_from: Point?,  // Where the step to the tip began, even if that was removed as a corner.
   latest: Move,
+  pub readonly walk: ProofOnly<List<Point>>,  // Every point that the pointer has stepped through.
 }
   claim @kept.size >= 1 and has_no_gaps(@kept) and has_no_corners(@kept)
   claim match @latest {
     :start => @came_from is none
     :step(point) | :tremble(point) => touches(@tip(), point) and point != @came_from
   }
+  claim @walk.last() == (if @latest is :step(point) { point } else { @tip() })
+  claim is_at(progress(@walk), @kept, @came_from, @latest)
 
 // What the pointer did last: nothing yet, a step from the tip to a point, or that and back again.
 type Move = start | step(Point) | tremble(Point)
 
 pub fn Trail.new(start: Point) -> Trail {
   claim result.points() == [start] and result.pointer() == start
+  claim result.walk == [start]
 
-  Trail { kept: [start], came_from: none, latest: :start }
+  Trail { kept: [start], came_from: none, latest: :start, walk: proof_only([start]) }
 }
 
 fn Trail.tip(self) -> Point { @kept[@kept.size - 1] }
@@ -38,8 +43,17 @@ pub fn Trail.pointer(self) -> Point {
 pub fn Trail.points(self) -> List<Point> {
   claim has_no_gaps(result) and has_no_corners(result)
   claim result.last() == @pointer()
+  claim result == tidied(@walk)
 
+  proof @is_tidied()
   @settled() + @draft()
+}
+
+pub proof fn Trail.is_tidied(self) {
+  claim @settled() + @draft() == tidied(@walk)
+
+  tidying.progress_at_the_end(@walk)
+  if @latest is :step(point) { tidying.one_more(progress(@walk).meant, point) }
 }
 
 // The start of the path, which stays whatever the pointer does next.
@@ -57,27 +71,37 @@ pub fn Trail.draft(self) -> List<Point> {
 pub fn Trail.extend(edit self, to: Point) {
   claim @pointer() == to
   claim continues(old @kept, @kept) and @kept[0] == old @kept[0]
+  claim walks_on(old @walk, @walk, to)
 
   path = lines.join(@pointer(), to)
   for i in 1..path.size {
     invariant @pointer() == path[i - 1]
+    invariant @walk == old @walk + path[1..i]
+    invariant continues(old @kept, @kept) and @kept[0] == old @kept[0]
 
     @step(path[i])
   }
+
+  prove @walk[(old @walk).size - 1..] == path
 }
 
 fn Trail.step(edit self, next: Point) {
   proved require touches(@pointer(), next)
+  claim @walk == old @walk + [next]
 
+  spec meant = progress(@walk).meant
+  proof tidying.one_more_step(@walk, next)
   match @latest {
     :step(stray) if next == @tip() => {
       @latest = :tremble(stray)
+      @walk = proof_only(@walk + [next])
       return
     }
 
     :step(point) => {
       @came_from = @tip()
       keep(edit @kept, point)
+      proof tidying.one_more(meant, point)
     }
 
     // The pointer is retracing, so its step out and back counts after all.
@@ -86,12 +110,16 @@ fn Trail.step(edit self, next: Point) {
       @came_from = far
       keep(edit @kept, far)
       keep(edit @kept, here)
+      proof tidying.one_more(meant, far)
+      proof tidying.one_more(meant + [far], here)
+      prove meant + [far] + [here] == meant + progress(@walk).undecided
     }
 
     :start | :tremble(_) => {}
   }
 
   @latest = :step(next)
+  @walk = proof_only(@walk + [next])
 }
 
 // Adds a point that's next to the tip. It takes the tip's place if that would be a corner.
@@ -114,11 +142,22 @@ spec fn has_no_corners(path: [Point]) -> Bool {
   every i in 2..path.size { not is_l_shaped(path[i - 2], path[i - 1], path[i]) }
 }
 
-// Whether a path through three points goes one cell sideways and one up or down, in either order.
-spec fn is_l_shaped(a: Point, b: Point, c: Point) -> Bool {
-  (a.x - c.x).abs() == 1
-    and (a.y - c.y).abs() == 1
-    and ((b.x == a.x and b.y == c.y) or (b.x == c.x and b.y == a.y))
+// Whether a trail's fields stand for a walk's progress.
+spec fn is_at(now: Progress, kept: [Point], came_from: Point?, latest: Move) -> Bool {
+  kept == without_corners(now.meant)
+    and kept.last() == now.meant.last()
+    and came_from == next_to_last(now.meant)
+    and match latest {
+      :start => now.undecided.size == 0
+      :step(point) => now.undecided == [point]
+      :tremble(point) => now.undecided.size == 2 and now.undecided[0] == point
+    }
+}
+
+// Whether a later walk is an earlier one, followed by a straight line to a point.
+pub spec fn walks_on(earlier: [Point], later: [Point], to: Point) -> Bool {
+  from = earlier.last() else return false
+  earlier.is_prefix_of(later) and lines.is_join(later[earlier.size - 1..], from, to)
 }
 
 // Whether a later path has kept all of an earlier one, except perhaps its tip.

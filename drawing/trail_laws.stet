@@ -19,7 +19,9 @@ pub fn tremble_leaves_no_trace(trail: Trail, stray: Point, next: Point) -> Bool 
 
   steady.step(next)
   shaky.step(next)
-  shaky == steady
+  shaky.kept == steady.kept
+    and shaky.came_from == steady.came_from
+    and shaky.latest == steady.latest
 }
 
 // Two steps out and two back settle the far point, so it stays whatever the pointer does next.
