@@ -1,6 +1,8 @@
 // What a pencil should draw, given the whole of the pointer's walk. Only claims use this. A Trail
 // works the same path out a step at a time, and mustn't share any of these definitions.
 
+part tidying_laws
+
 import ./point { Point }
 
 // The path for a walk, which is each point that the pointer stepped through, in order.
