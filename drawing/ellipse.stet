@@ -1,7 +1,10 @@
 // Ellipses that are one cell thick and balanced.
 
-import ./point { Point }
-import ./trail { Trail }
+part ellipse_lemmas
+
+import ./point { Point, has_no_gaps, is_in_box, touches }
+import ./tidying
+import ./trail { Trail, walks_on }
 
 // Returns the outline of the ellipse that fills the box between two opposite corners. A point on
 // one of its axes is listed more than once.
@@ -14,6 +17,8 @@ pub fn outline(a: Point, b: Point) -> List<Point> {
   // It reaches the sides of its box.
   claim result.any(point => point.x == min(a.x, b.x))
   claim result.any(point => point.y == min(a.y, b.y))
+
+  claim every point in result { is_in_box(point, a, b) and is_on_rim(point, a, b) }
 
   (left, right) = (min(a.x, b.x), max(a.x, b.x))
   (top, bottom) = (min(a.y, b.y), max(a.y, b.y))
@@ -29,31 +34,77 @@ pub fn outline(a: Point, b: Point) -> List<Point> {
 // cells that are inside the ellipse. The trail takes the doubled corners out.
 fn quarter(width: Int, height: Int) -> List<Point> {
   require width >= 1 and height >= 1
-  claim result.size >= 1 and result[0].y == 0 and result.any(point => point.x == 0)
+  claim is_arc(result, width, height)
 
   middle = Point { x: (width - 1) / 2, y: (height - 1) / 2 }
   var trail = Trail.new(Point { x: middle.x, y: 0 })
   for y in 0..middle.y + 1 {
-    invariant trail.kept[0].y == 0 and trail.pointer().x >= 0
+    invariant trail.walk[0] == Point { x: middle.x, y: 0 } and all_on_arc(trail.walk, width, height)
+    invariant trail.pointer().y == max(y - 1, 0) and is_on_arc(trail.pointer(), width, height)
+    invariant if y == 0 {
+      trail.pointer().x == middle.x
+    } else {
+      not is_filled(trail.pointer().x - 1, y - 1, width, height)
+    }
 
     above = trail.pointer().x
     var x = above
+    proof is_filled_inward(x, trail.pointer().y, x, y, width, height)
 
     // The middle row is always full, or a thin ellipse would stop short of its box.
-    while x > 0 and (y == middle.y or is_inside(x - 1, y, width, height)) { x -= 1 }
+    while x > 0 and (y == middle.y or is_inside(x - 1, y, width, height)) {
+      invariant x <= above and is_filled(x, y, width, height)
 
-    if y > 0 and x < above { trail.extend(Point { x: above - 1, y }) }
+      x -= 1
+    }
+
+    proof row_is_on_arc(x, above, y, width, height)
+    if y > 0 and x < above {
+      spec before = trail.walk
+      trail.extend(Point { x: above - 1, y })
+      proof walk_stays_on_arc(before, trail.walk, trail.pointer(), width, height)
+    }
+
+    spec before = trail.walk
     trail.extend(Point { x, y })
+    proof walk_stays_on_arc(before, trail.walk, trail.pointer(), width, height)
   }
 
+  proof tidying.draws_only_where_it_went(trail.walk)
   trail.points()
 }
 
 // Whether the middle of a cell is in the ellipse that touches the outer edges of a box. Distances
 // are doubled, so that they're whole numbers for both odd and even sizes.
 fn is_inside(x: Int, y: Int, width: Int, height: Int) -> Bool {
+  claim result == is_in_ellipse(width - 1 - 2 * x, height - 1 - 2 * y, width, height)
+
   across = i128(width - 1 - 2 * x) * height
   down = i128(height - 1 - 2 * y) * width
   area = i128(width) * height
   across * across + down * down <= area * area
+}
+
+// Whether a point is one of the outermost of the filled ellipse between two corners.
+spec fn is_on_rim(point: Point, a: Point, b: Point) -> Bool {
+  (width, height) = ((a.x - b.x).abs() + 1, (a.y - b.y).abs() + 1)
+  is_outermost((2 * point.x - a.x - b.x).abs(), (2 * point.y - a.y - b.y).abs(), width, height)
+}
+
+// From here on, dx and dy are how far a cell's middle is from the box's, in half cells.
+spec fn is_outermost(dx: Int, dy: Int, width: Int, height: Int) -> Bool {
+  is_in_disk(dx, dy, width, height)
+    and not (is_in_disk(dx + 2, dy, width, height) and is_in_disk(dx, dy + 2, width, height))
+}
+
+// A filled ellipse has the cells inside the true one, and its box's middle rows and columns.
+spec fn is_in_disk(dx: Int, dy: Int, width: Int, height: Int) -> Bool {
+  dx < width and dy < height and (dx <= 1 or dy <= 1 or is_in_ellipse(dx, dy, width, height))
+}
+
+// This is (dx / width)² + (dy / height)² <= 1, without its fractions.
+spec fn is_in_ellipse(dx: Int, dy: Int, width: Int, height: Int) -> Bool {
+  opaque
+
+  (dx * height) * (dx * height) + (dy * width) * (dy * width) <= (width * height) * (width * height)
 }
