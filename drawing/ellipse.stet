@@ -9,25 +9,23 @@ import ./trail { Trail, walks_on }
 // Returns the outline of the ellipse that fills the box between two opposite corners. A point on
 // one of its axes is listed more than once.
 pub fn outline(a: Point, b: Point) -> List<Point> {
-  claim every point in result {
-    result.has(Point { x: a.x + b.x - point.x, y: point.y })
-      and result.has(Point { x: point.x, y: a.y + b.y - point.y })
-  }
-
-  // It reaches the sides of its box.
-  claim result.any(point => point.x == min(a.x, b.x))
-  claim result.any(point => point.y == min(a.y, b.y))
-
-  claim every point in result { is_in_box(point, a, b) and is_on_rim(point, a, b) }
+  claim is_ellipse(result, a, b)
 
   (left, right) = (min(a.x, b.x), max(a.x, b.x))
   (top, bottom) = (min(a.y, b.y), max(a.y, b.y))
-  quarter(right - left + 1, bottom - top + 1).flat_map(inset => [
+  arc = quarter(right - left + 1, bottom - top + 1)
+  points = arc.flat_map(inset => [
     Point { x: left + inset.x, y: top + inset.y },
     Point { x: right - inset.x, y: top + inset.y },
     Point { x: left + inset.x, y: bottom - inset.y },
     Point { x: right - inset.x, y: bottom - inset.y },
   ])
+
+  prove unfolds(arc, points, a, b)
+  proof unfolded_is_on_rim(arc, points, a, b)
+  proof unfolded_is_balanced(arc, points, a, b)
+  proof unfolded_is_closed(arc, points, a, b)
+  points
 }
 
 // Walks from the middle of a box's top side to the middle of its left side, along the outermost
@@ -84,6 +82,45 @@ fn is_inside(x: Int, y: Int, width: Int, height: Int) -> Bool {
   area = i128(width) * height
   across * across + down * down <= area * area
 }
+
+pub spec fn is_ellipse(points: [Point], a: Point, b: Point) -> Bool {
+  (every point in points { is_in_box(point, a, b) and is_on_rim(point, a, b) })
+    and is_balanced(points, a, b)
+    and is_closed(points, a, b)
+}
+
+// Whether some points look the same from each side of a box, and reach its sides.
+spec fn is_balanced(points: [Point], a: Point, b: Point) -> Bool {
+  (every point in points { has_images(points, point, a, b) })
+    and (any point in points { point.x == min(a.x, b.x) })
+    and any point in points { point.y == min(a.y, b.y) }
+}
+
+spec fn has_images(points: [Point], point: Point, a: Point, b: Point) -> Bool {
+  (any other in points { point.x + other.x == a.x + b.x and point.y == other.y })
+    and any other in points { point.y + other.y == a.y + b.y and point.x == other.x }
+}
+
+// Whether a flood fill that starts outside a box can't get past some points to the box's middle.
+spec fn is_closed(points: [Point], a: Point, b: Point) -> Bool {
+  every route: List<Point> {
+    if is_way_in(route, a, b) {
+      any point in route { points.has(point) }
+    }
+  }
+}
+
+// Whether a route goes across the edges of cells, from outside a box to its middle.
+spec fn is_way_in(route: [Point], a: Point, b: Point) -> Bool {
+  if route.size == 0 { return false }
+  end = route[route.size - 1]
+  not is_in_box(route[0], a, b)
+    and (every i in 1..route.size { shares_an_edge(route[i - 1], route[i]) })
+    and (2 * end.x - a.x - b.x).abs() <= 1
+    and (2 * end.y - a.y - b.y).abs() <= 1
+}
+
+spec fn shares_an_edge(a: Point, b: Point) -> Bool { (a.x - b.x).abs() + (a.y - b.y).abs() == 1 }
 
 // Whether a point is one of the outermost of the filled ellipse between two corners.
 spec fn is_on_rim(point: Point, a: Point, b: Point) -> Bool {

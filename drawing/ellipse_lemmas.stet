@@ -82,3 +82,141 @@ proof fn walk_stays_on_arc(earlier: [Point], later: [Point], to: Point, width: I
     later[i] == later[earlier.size - 1..][i - earlier.size + 1]
   }
 }
+
+// Whether a cell is on an arc, or further in than it.
+spec fn is_walled_in(arc: [Point], x: Int, y: Int) -> Bool {
+  any point in arc { point.x <= x and point.y <= y }
+}
+
+proof fn misses_no_row_or_column(path: [Point], x: Int, y: Int) {
+  require path.size >= 1, has_no_gaps(path)
+
+  spec last = path[path.size - 1]
+  claim if last.x <= x <= path[0].x {
+    any point in path { point.x == x }
+  }
+
+  claim if path[0].y <= y <= last.y {
+    any point in path { point.y == y }
+  }
+
+  if path.size > 1 { misses_no_row_or_column(path[..path.size - 1], x, y) }
+}
+
+// The arc has a point in this cell's row. That one can't be further in than the cell, or another
+// point of the arc would lie diagonally outside it. The same goes for the column.
+proof fn wall_has_no_holes(arc: [Point], x: Int, y: Int, width: Int, height: Int) {
+  require width >= 1, height >= 1, is_arc(arc, width, height)
+  require is_in_quarter(x, y, width, height), is_walled_in(arc, x, y)
+  claim (any point in arc { point.x == x and point.y == y })
+    or (is_walled_in(arc, x - 1, y) and is_walled_in(arc, x, y - 1))
+
+  misses_no_row_or_column(arc, x, y)
+  outer = arc.first_where(point => point.x <= x and point.y <= y) else return
+  in_row = arc.first_where(point => point.y == y) else return
+  in_column = arc.first_where(point => point.x == x) else return
+  none_is_diagonally_outside(outer, in_row, width, height)
+  none_is_diagonally_outside(outer, in_column, width, height)
+}
+
+proof fn none_is_diagonally_outside(outer: Point, inner: Point, width: Int, height: Int) {
+  require width >= 1, height >= 1, is_on_arc(outer, width, height), is_on_arc(inner, width, height)
+  claim not (outer.x < inner.x and outer.y < inner.y)
+
+  if outer.x < inner.x and outer.y < inner.y {
+    is_filled_inward(outer.x, outer.y, inner.x - 1, inner.y, width, height)
+    is_filled_inward(outer.x, outer.y, inner.x, inner.y - 1, width, height)
+  }
+}
+
+// How far a position is from the nearer of two sides. It's negative outside them.
+spec fn depth(position: Int, side: Int, other_side: Int) -> Int {
+  min(position - min(side, other_side), max(side, other_side) - position)
+}
+
+spec fn is_on_image(arc: [Point], point: Point, a: Point, b: Point) -> Bool {
+  any inset in arc {
+    inset.x == depth(point.x, a.x, b.x) and inset.y == depth(point.y, a.y, b.y)
+  }
+}
+
+// Whether some points are just the four images of the arc of a box.
+spec fn unfolds(arc: [Point], points: [Point], a: Point, b: Point) -> Bool {
+  is_arc(arc, (a.x - b.x).abs() + 1, (a.y - b.y).abs() + 1)
+    and every point: Point { points.has(point) == is_on_image(arc, point, a, b) }
+}
+
+proof fn unfolded_is_on_rim(arc: [Point], points: [Point], a: Point, b: Point) {
+  require unfolds(arc, points, a, b)
+  claim every point in points { is_in_box(point, a, b) and is_on_rim(point, a, b) } by {
+    prove points.has(point)
+    prove (2 * point.x - a.x - b.x).abs() == (a.x - b.x).abs() - 2 * depth(point.x, a.x, b.x)
+    prove (2 * point.y - a.y - b.y).abs() == (a.y - b.y).abs() - 2 * depth(point.y, a.y, b.y)
+  }
+}
+
+proof fn unfolded_is_balanced(arc: [Point], points: [Point], a: Point, b: Point) {
+  require unfolds(arc, points, a, b)
+  claim is_balanced(points, a, b)
+
+  unfolded_is_on_rim(arc, points, a, b)
+  prove every point in points { has_images(points, point, a, b) } by {
+    prove points.has(point)
+    prove points.has(Point { x: a.x + b.x - point.x, y: point.y })
+    prove points.has(Point { x: point.x, y: a.y + b.y - point.y })
+  }
+
+  (left, top) = (min(a.x, b.x), min(a.y, b.y))
+  prove points.has(Point { x: left + arc[0].x, y: top })
+  prove points.has(Point { x: left, y: top + arc[arc.size - 1].y })
+}
+
+spec fn is_enclosed(arc: [Point], point: Point, a: Point, b: Point) -> Bool {
+  is_walled_in(arc, depth(point.x, a.x, b.x), depth(point.y, a.y, b.y))
+}
+
+proof fn step_in_meets_the_wall(
+  arc: [Point],
+  points: [Point],
+  a: Point,
+  b: Point,
+  from: Point,
+  to: Point,
+) {
+  require unfolds(arc, points, a, b), shares_an_edge(from, to), is_enclosed(arc, to, a, b)
+  claim points.has(to) or is_enclosed(arc, from, a, b)
+
+  (width, height) = ((a.x - b.x).abs() + 1, (a.y - b.y).abs() + 1)
+  wall_has_no_holes(arc, depth(to.x, a.x, b.x), depth(to.y, a.y, b.y), width, height)
+}
+
+proof fn way_in_meets_the_wall(
+  arc: [Point],
+  points: [Point],
+  a: Point,
+  b: Point,
+  route: [Point],
+  at: Int,
+) {
+  require unfolds(arc, points, a, b), is_way_in(route, a, b)
+  require 0 <= at < route.size, is_enclosed(arc, route[at], a, b)
+  claim any point in route { points.has(point) }
+  decreases at
+
+  if at == 0 or points.has(route[at]) { return }
+  step_in_meets_the_wall(arc, points, a, b, route[at - 1], route[at])
+  way_in_meets_the_wall(arc, points, a, b, route, at - 1)
+}
+
+proof fn unfolded_is_closed(arc: [Point], points: [Point], a: Point, b: Point) {
+  require unfolds(arc, points, a, b)
+  claim is_closed(points, a, b)
+
+  prove every route: List<Point> {
+    if is_way_in(route, a, b) {
+      any point in route { points.has(point) }
+    }
+  } by {
+    way_in_meets_the_wall(arc, points, a, b, route, route.size - 1)
+  }
+}
