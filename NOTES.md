@@ -26,5 +26,5 @@
 - A tap draws one cell with any tool, and a stroke with no samples changes nothing.
 - When two snapped ends are equally near, the line prefers the number of steps that the pointer asks for. Of two lengths with the same number of steps, it takes the shorter.
 - An ellipse that's one or two cells thick fills its box. A long, thin one is two cells thick at its tips if its short side is even, since nothing thinner is symmetric.
-- A circle is as wide as the longer side of the drag. An ellipse from the center always has odd sizes, since its center is a cell.
+- A circle is as wide as the longer side of the drag. If that's along one row, the circle lies below it, and if it's along one column, to its right. An ellipse from the center always has odd sizes, since its center is a cell.
 - Changes come in no particular order.

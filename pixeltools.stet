@@ -9,7 +9,7 @@ import ./drawing/ellipse
 import ./drawing/grid as grids { cells_under, holds, is_in_reach, lands_on, point_at }
 import ./drawing/lines
 import ./drawing/overlay as overlays { Overlay, repaints }
-import ./drawing/point { Point }
+import ./drawing/point { Point, is_in_box }
 import ./drawing/tidying { tidied }
 import ./drawing/trail { Trail, walks_on }
 
@@ -131,6 +131,10 @@ pub fn Stroke.add(edit self, sample: Sample, value_at: fn(Cell) -> T) -> List<Pa
     is_dragged_line(@shape, first, latest, sample)
   }
 
+  claim if @tool is :ellipse and @start is some(first) and pointer is some(latest) {
+    is_dragged_ellipse(@shape, first, latest, sample)
+  }
+
   claim every cell, value in @overlay.earlier {
     identical(value, (old @overlay.earlier).get(cell) else value_at(cell))
   }
@@ -156,6 +160,8 @@ fn line_points(start: Point, pointer: Point, keys: Sample) -> List<Point> {
 }
 
 fn ellipse_points(start: Point, pointer: Point, keys: Sample) -> List<Point> {
+  claim is_dragged_ellipse(result, start, pointer, keys)
+
   corner = if keys.shift { square_corner(start, pointer) } else { pointer }
   opposite = Point { x: 2 * start.x - corner.x, y: 2 * start.y - corner.y }
   ellipse.outline(if keys.alt { opposite } else { start }, corner)
@@ -242,6 +248,26 @@ spec fn is_dragged_line(line: [Point], start: Point, pointer: Point, keys: Sampl
   end = line.last() else return false
   lines.is_even_line(line, start, end)
     and if keys.shift { lines.is_nearest_snap(end, start, pointer) } else { end == pointer }
+}
+
+// An ellipse's box goes from the start to the pointer. Shift grows it to the smallest square that
+// still holds the pointer, and Alt extends it as far again on the other side of the start.
+spec fn is_dragged_ellipse(points: [Point], start: Point, pointer: Point, keys: Sample) -> Bool {
+  any near: Point, far: Point {
+    ellipse.is_ellipse(points, near, far)
+      and (if keys.shift { is_smallest_square(start, far, pointer) } else { far == pointer })
+      and if keys.alt { is_halfway(start, near, far) } else { near == start }
+  }
+}
+
+spec fn is_smallest_square(start: Point, far: Point, pointer: Point) -> Bool {
+  (far.x - start.x).abs() == (far.y - start.y).abs()
+    and is_in_box(pointer, start, far)
+    and (pointer.x == far.x or pointer.y == far.y)
+}
+
+spec fn is_halfway(middle: Point, a: Point, b: Point) -> Bool {
+  a.x + b.x == 2 * middle.x and a.y + b.y == 2 * middle.y
 }
 
 // Whether an overlay has kept its ink and its settled cells, and some paints show what changed.

@@ -52,6 +52,11 @@ test "Shift makes a circle, and Alt draws from the center" {
   expect drawn(square, :ellipse, [over(2, 2), both]) == circle
 }
 
+test "a circle that's dragged along a row lies below it, and along a column, to its right" {
+  expect drawn(square, :ellipse, [over(4, 0), Sample { ..over(0, 0), shift: true }]) == circle
+  expect drawn(square, :ellipse, [over(0, 4), Sample { ..over(0, 0), shift: true }]) == circle
+}
+
 test "an ellipse wraps around the corners of a tile" {
   tile = Grid { width: 6, height: 6, wrap_x: true, wrap_y: true }
   expect drawn(tile, :ellipse, [over(-2, -2), over(1, 1)]) == """
