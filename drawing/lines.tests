@@ -13,6 +13,12 @@ test "joins along one slope meet in a whole step" {
     """
 }
 
+test "a join that passes exactly between two cells takes the one nearer to its end" {
+  (x, y) = (each(-1, 1), each(-1, 1))
+  expect join(at(0, 0), at(2 * x, y))[1] == at(x, y)
+  expect join(at(0, 0), at(x, 2 * y))[1] == at(x, y)
+}
+
 test "a join stays within half a cell of the true line" (x: Near, y: Near, dx: Near, dy: Near) {
   points = join(at(x, y), at(x + dx, y + dy))
   length = max(dx.abs(), dy.abs())
