@@ -39,22 +39,16 @@ fn quarter(width: Int, height: Int) -> List<Point> {
   for y in 0..middle.y + 1 {
     invariant trail.walk[0] == Point { x: middle.x, y: 0 } and all_on_arc(trail.walk, width, height)
     invariant trail.pointer().y == max(y - 1, 0) and is_on_arc(trail.pointer(), width, height)
-    invariant if y == 0 {
-      trail.pointer().x == middle.x
-    } else {
-      not is_filled(trail.pointer().x - 1, y - 1, width, height)
-    }
+
+    // The row above stopped at its first filled cell, so what's left of that is outside.
+    invariant y == 0 or not is_filled(trail.pointer().x - 1, y - 1, width, height)
 
     above = trail.pointer().x
     var x = above
     proof is_filled_inward(x, trail.pointer().y, x, y, width, height)
 
     // The middle row is always full, or a thin ellipse would stop short of its box.
-    while x > 0 and (y == middle.y or is_inside(x - 1, y, width, height)) {
-      invariant x <= above and is_filled(x, y, width, height)
-
-      x -= 1
-    }
+    while x > 0 and (y == middle.y or is_inside(x - 1, y, width, height)) { x -= 1 }
 
     proof row_is_on_arc(x, above, y, width, height)
     if y > 0 and x < above {
@@ -63,9 +57,7 @@ fn quarter(width: Int, height: Int) -> List<Point> {
       proof walk_stays_on_arc(before, trail.walk, trail.pointer(), width, height)
     }
 
-    spec before = trail.walk
     trail.extend(Point { x, y })
-    proof walk_stays_on_arc(before, trail.walk, trail.pointer(), width, height)
   }
 
   proof tidying.draws_only_where_it_went(trail.walk)

@@ -33,11 +33,6 @@ spec fn is_arc(path: [Point], width: Int, height: Int) -> Bool {
 proof fn square_grows(a: Int, b: Int, scale: Int) {
   require 0 <= a <= b, scale >= 0
   claim (a * scale) * (a * scale) <= (b * scale) * (b * scale)
-
-  mul_nonnegative(a, scale)
-  mul_monotonic(a, b, scale)
-  mul_monotonic(a * scale, b * scale, a * scale)
-  mul_monotonic(a * scale, b * scale, b * scale)
 }
 
 proof fn is_filled_inward(x: Int, y: Int, inner_x: Int, inner_y: Int, width: Int, height: Int) {
@@ -77,10 +72,6 @@ proof fn walk_stays_on_arc(earlier: [Point], later: [Point], to: Point, width: I
   }
 
   claim all_on_arc(later, width, height) and later[0] == earlier[0]
-
-  prove every i in earlier.size..later.size {
-    later[i] == later[earlier.size - 1..][i - earlier.size + 1]
-  }
 }
 
 // Whether a cell is on an arc, or further in than it.
@@ -148,20 +139,14 @@ spec fn unfolds(arc: [Point], points: [Point], a: Point, b: Point) -> Bool {
 
 proof fn unfolded_is_on_rim(arc: [Point], points: [Point], a: Point, b: Point) {
   require unfolds(arc, points, a, b)
-  claim every point in points { is_in_box(point, a, b) and is_on_rim(point, a, b) } by {
-    prove points.has(point)
-    prove (2 * point.x - a.x - b.x).abs() == (a.x - b.x).abs() - 2 * depth(point.x, a.x, b.x)
-    prove (2 * point.y - a.y - b.y).abs() == (a.y - b.y).abs() - 2 * depth(point.y, a.y, b.y)
-  }
+  claim every point in points { is_in_box(point, a, b) and is_on_rim(point, a, b) }
 }
 
 proof fn unfolded_is_balanced(arc: [Point], points: [Point], a: Point, b: Point) {
   require unfolds(arc, points, a, b)
   claim is_balanced(points, a, b)
 
-  unfolded_is_on_rim(arc, points, a, b)
   prove every point in points { has_images(points, point, a, b) } by {
-    prove points.has(point)
     prove points.has(Point { x: a.x + b.x - point.x, y: point.y })
     prove points.has(Point { x: point.x, y: a.y + b.y - point.y })
   }

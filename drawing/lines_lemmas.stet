@@ -19,9 +19,6 @@ spec fn step_start(step: Int, length: Int, steps: Int) -> Int {
 proof fn is_before_step(index: Int, step: Int, length: Int, steps: Int) {
   require index >= 0, step >= 0, 1 <= steps <= length
   claim (step_at(index, length, steps) < step) == (index < step_start(step, length, steps))
-
-  quotient_bound((2 * index + 1) * steps, 2 * length, step)
-  quotient_bound(2 * step * length + steps - 1, 2 * steps, index + 1)
 }
 
 // Whether a step's size is a line's length over its count of steps, rounded one way or the other.
@@ -38,19 +35,12 @@ proof fn step_is_fair(step: Int, length: Int, steps: Int) {
   spec end = step_start(step + 1, length, steps)
   claim 0 <= start <= end <= length
   claim is_fair_share(end - start, length, steps)
-
-  prove length - steps < (end - start) * steps < length + steps
-  quotient_bound(2 * (step + 1) * length + steps - 1, 2 * steps, length + 1)
 }
 
 proof fn count_run(line: [Point], is_in_run: fn(Point) -> Bool, start: Int, end: Int) {
   require 0 <= start <= end <= line.size
   require every i in 0..line.size { is_in_run(line[i]) == (start <= i < end) }
   claim line.count(is_in_run) == end - start
-
-  prove line[..start].count(is_in_run) == 0
-  prove line[start..end].count(is_in_run) == end - start
-  prove line[end..].count(is_in_run) == 0
 }
 
 spec fn is_steep(from: Point, to: Point) -> Bool { (to.y - from.y).abs() > (to.x - from.x).abs() }
@@ -83,21 +73,19 @@ proof fn count_step(line: [Point], from: Point, to: Point, at: Int) {
   step = step_at(at, line.size, steps)
   start = step_start(step, line.size, steps)
   end = step_start(step + 1, line.size, steps)
-  prove 0 <= step < steps
   step_is_fair(step, line.size, steps)
   prove every i in 0..line.size {
     (step_at(i, line.size, steps) == step) == (start <= i < end)
   } by {
+    // A cell is in a step if it isn't before that one, but is before the next.
     is_before_step(i, step, line.size, steps)
     is_before_step(i, step + 1, line.size, steps)
   }
 
   (x, y) = (line[at].x, line[at].y)
   if is_steep(from, to) {
-    count_run(line, point => point.y == y, at, at + 1)
     count_run(line, point => point.x == x, start, end)
   } else {
-    count_run(line, point => point.x == x, at, at + 1)
     count_run(line, point => point.y == y, start, end)
   }
 }
@@ -123,16 +111,7 @@ proof fn cut_drifts_little(index: Int, length: Int, steps: Int) {
 
   step = step_at(index, length, steps)
   rest = (2 * index + 1) * steps - 2 * length * step
-  gap = index * (steps - 1) - step * (length - 1)
-  prove 2 * length * gap
-    == rest * (length - 1) - 2 * index * (length - steps) - steps * (length - 1)
   mul_monotonic(rest, 2 * length, length - 1)
-  mul_nonnegative(rest, length - 1)
-  mul_monotonic(index, length - 1, length - steps)
-  mul_nonnegative(index, length - steps)
-  mul_nonnegative(steps, length - 1)
-  if gap >= length { mul_monotonic(length, gap, length) }
-  if gap <= -length { mul_monotonic(gap, -length, length) }
 }
 
 proof fn cut_is_straight(line: [Point], from: Point, to: Point) {
@@ -175,7 +154,6 @@ proof fn rounded_is_straight(line: [Point], from: Point, to: Point) {
 
   prove every i in 0..line.size { 2 * drift(line[i], from, to) <= along } by {
     drift_of_move(line[i], from, to, i, rounded_at(i, along, across))
-    mul_nonnegative(i, across)
   }
 }
 
@@ -194,9 +172,6 @@ spec fn exact_miss(length: Int, wanted_steps: Int, steps: Int) -> Int {
 proof fn square_grows(a: Int, b: Int) {
   require a.abs() <= b.abs()
   claim 0 <= square(a) <= square(b)
-
-  mul_monotonic(a.abs(), b.abs(), a.abs())
-  mul_monotonic(a.abs(), b.abs(), b.abs())
 }
 
 proof fn squares_match(a: Int, b: Int) {
@@ -207,9 +182,6 @@ proof fn squares_match(a: Int, b: Int) {
 proof fn snapped_length_is_a_multiple(length: Int, steps: Int) {
   require 1 <= steps <= length
   claim snapped_length(length, steps) >= steps and snapped_length(length, steps) % steps == 0
-
-  quotient_bound(length + (steps - 1) / 2, steps, 1)
-  index_splits((length + (steps - 1) / 2) / steps, 0, steps)
 }
 
 proof fn snapped_length_is_nearest(length: Int, steps: Int, other: Int) {
@@ -217,10 +189,6 @@ proof fn snapped_length_is_nearest(length: Int, steps: Int, other: Int) {
   claim square(snapped_length(length, steps) - length) <= square(other - length)
 
   snapped = snapped_length(length, steps)
-  run = (length + (steps - 1) / 2) / steps
-  prove 2 * (snapped - length).abs() <= steps
-  if other / steps < run { mul_monotonic(other / steps + 1, run, steps) }
-  if other / steps > run { mul_monotonic(run + 1, other / steps, steps) }
   square_grows(snapped - length, other - length)
 }
 
@@ -228,9 +196,6 @@ proof fn snapped_length_is_nearest(length: Int, steps: Int, other: Int) {
 proof fn sorted_pairs_are_nearer(a: Int, b: Int, c: Int, d: Int) {
   claim square(max(a, b) - max(c, d)) + square(min(a, b) - min(c, d))
     <= square(a - c) + square(b - d)
-
-  if a >= b and c < d { mul_nonnegative(a - b, d - c) }
-  if a < b and c >= d { mul_nonnegative(b - a, c - d) }
 }
 
 // An end in another direction is no nearer than its reflection in the pointer's own direction.
@@ -260,7 +225,6 @@ proof fn some_count_is_as_near(other: Point, from: Point, to: Point) {
     snapped_length_is_nearest(length, step_count(from, other), cell_count(from, other))
   } else {
     index_splits(1, (length - 1) / 2, length)
-    prove snapped_length(length, length) == length
     square_grows(0, cell_count(from, other) - length)
     square_grows(length - wanted, step_count(from, other) - wanted)
   }
@@ -283,6 +247,8 @@ proof fn snap_is_nearest(end: Point, from: Point, to: Point, best: Int) {
   prove cell_count(from, end) == snapped_length(length, best) and step_count(from, end) == best
   prove square_distance(end, to) == exact_miss(length, wanted, best) by {
     (along, across) = (snapped_length(length, best) - length, best - wanted)
+
+    // The end has moved along each axis by one of those, in one direction or the other.
     if is_steep(from, to) {
       squares_match(end.y - to.y, along)
       squares_match(end.x - to.x, across)

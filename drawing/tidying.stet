@@ -44,6 +44,8 @@ pub spec fn next_to_last(path: [Point]) -> Point? {
   if path.size >= 2 { path[path.size - 2] } else { none }
 }
 
+// The rest of this file restates `without_trembles` with no looking ahead, as a Trail needs it.
+
 // A walk so far: the path that's known to be meant, and the steps that later ones will decide.
 // Those are a step out, or a step out and back.
 pub spec data Progress { meant: List<Point>, undecided: List<Point> }
@@ -75,29 +77,11 @@ pub proof fn progress_sums_up(walk: [Point], later: [Point]) {
 
   decreases walk.size
 
-  if walk.size == 1 {
-    prove (walk + later)[..1] == walk and (walk + later)[1..] == later
-    return
-  }
+  if walk.size == 1 { return }
 
   (earlier, next) = (walk[..walk.size - 1], walk[walk.size - 1])
   progress_sums_up(earlier, [next] + later)
   prove earlier + ([next] + later) == walk + later
-  advancing_agrees(progress(earlier), next, later)
-}
-
-proof fn advancing_agrees(before: Progress, next: Point, later: [Point]) {
-  require before.meant.size >= 1, before.undecided.size <= 2
-  require if before.undecided.size == 2 { before.undecided[1] == before.meant.last() }
-
-  spec after = advanced(before, next)
-  spec steps = before.undecided + ([next] + later)
-  claim with_meant_steps(before.meant, steps)
-    == with_meant_steps(after.meant, after.undecided + later)
-
-  prove steps[before.undecided.size..] == [next] + later
-  prove steps[..before.undecided.size] == before.undecided
-  if before.undecided.size == 1 { prove [steps[0]] == before.undecided }
 }
 
 // When a walk stops, a last step out counts, and a last step out and back doesn't.
@@ -109,15 +93,11 @@ pub proof fn progress_at_the_end(walk: [Point]) {
     == if now.undecided.size == 1 { now.meant + now.undecided } else { now.meant }
 
   progress_sums_up(walk, [])
-  prove walk + [] == walk and now.undecided + [] == now.undecided
-  if now.undecided.size == 1 { prove [now.undecided[0]] == now.undecided }
 }
 
 pub proof fn one_more_step(walk: [Point], next: Point) {
   require walk.size >= 1
   claim progress(walk + [next]) == advanced(progress(walk), next)
-
-  prove (walk + [next])[..walk.size] == walk
 }
 
 pub proof fn one_more(path: [Point], next: Point) {
@@ -125,6 +105,4 @@ pub proof fn one_more(path: [Point], next: Point) {
   spec is_corner = kept.size >= 2 and is_l_shaped(kept[kept.size - 2], kept[kept.size - 1], next)
   claim without_corners(path + [next])
     == (if is_corner { kept[..kept.size - 1] } else { kept }) + [next]
-
-  prove (path + [next])[..path.size] == path
 }

@@ -22,13 +22,12 @@ pub proof fn tremble_changes_nothing(before: [Point], stray: Point, after: [Poin
   progress_at_the_end(before)
   progress_at_the_end(shaky)
   progress_keeps_up(before)
-  if after.size == 0 {
-    prove shaky + after == shaky and before + after == before
-    return
-  }
+  if after.size == 0 { return }
 
   one_more_step(before, after[0])
   one_more_step(shaky, after[0])
+
+  // One step later, the two walks have made the same progress, so they go on alike.
   prove progress(shaky + [after[0]]) == progress(before + [after[0]])
   progress_sums_up(before + [after[0]], after[1..])
   progress_sums_up(shaky + [after[0]], after[1..])

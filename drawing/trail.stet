@@ -53,7 +53,6 @@ pub proof fn Trail.is_tidied(self) {
   claim @settled() + @draft() == tidied(@walk)
 
   tidying.progress_at_the_end(@walk)
-  if @latest is :step(point) { tidying.one_more(progress(@walk).meant, point) }
 }
 
 // The start of the path, which stays whatever the pointer does next.
@@ -76,13 +75,13 @@ pub fn Trail.extend(edit self, to: Point) {
   path = lines.join(@pointer(), to)
   for i in 1..path.size {
     invariant @pointer() == path[i - 1]
-    invariant @walk == old @walk + path[1..i]
     invariant continues(old @kept, @kept) and @kept[0] == old @kept[0]
+
+    // Each point of the join is a step of its own, as if the pointer had moved slowly.
+    invariant @walk == old @walk + path[1..i]
 
     @step(path[i])
   }
-
-  prove @walk[(old @walk).size - 1..] == path
 }
 
 fn Trail.step(edit self, next: Point) {
