@@ -67,21 +67,43 @@ It follows the pointer cell by cell, including the cells that join distant sampl
 This has two limits. Movement can't show whether a one-cell spur was meant, so it goes, even at the stroke's start or end. And a pointer that circles among three or four cells, or goes back two, can still leave an L.
 
 ## What's proved
-- A pencil's preview is exactly the cells where one path lands, after clipping, wrapping and mirroring. That path has no gaps, never turns through an L-shaped corner, and ends in the latest sample's cell.
-- Unless its step out began a retracing, a tremble leaves that path as it was. If the next step isn't backward, all that follows is what a steady hand would draw. Two steps onward and two back keep the far cell for good. Both are proved for steps from cell to cell. Turning samples into those steps is only tested.
-- Each `add` paints ink on the cells that it gains, and the earlier value on those that it takes back, and paints nothing else. A pencil only ever takes back its path's last two cells and their images. `cancel` restores every covered cell.
-- With any tool, the preview is inside the grid, and is exactly symmetric in each mirror, for odd and even sizes.
-- A finished change has just the cells of the preview, each once, with its earlier value and the ink.
-- A refused sample changes nothing.
-- A line's points have no gaps and include both ends. An ellipse's points are symmetric both ways, and reach all four sides of its box.
+These hold for every grid, and for strokes of any length.
 
-The proofs cover calls that return. They were checked with Int as the cell type, and take it that `value_at` only reads.
+**Samples**
+- A sample is in the cell that holds its position, and a cell has its left and top edges.
+- A sample is refused only if it's beyond the margin or isn't a number, and always then. A refused sample changes nothing.
+
+**The pencil**
+- From each sample to the next, the pointer's *walk* goes cell by cell, within half a cell of the straight line.
+- The preview is exactly the cells where one path lands, after clipping, wrapping and mirroring. That path is the walk with its trembles and then its corners left out, by the rules above. [drawing/tidying.stet](drawing/tidying.stet) states them for the proof.
+- The path has no gaps, never turns through an L-shaped corner, and runs from the first sample's cell to the latest one's.
+- It has only cells of the walk. It passes through or beside each of them, unless the pointer just stepped out to that one and straight back.
+- A tremble anywhere in a walk leaves the path as a steady hand would draw it, unless its step out began a retracing or the next step is backward. Two steps onward and two back keep the far cell for good.
+- Only the path's last two cells and their images are ever taken back.
+
+**Lines**
+- The preview is exactly where one line from the first sample lands. It has no gaps or spare cells, stays within a cell of the true line, and has steps that differ by at most one cell.
+- It ends under the pointer. With Shift, its steps are all equal, and no end that allows equal steps is nearer to the pointer's cell.
+
+**Ellipses**
+- The preview is exactly where one outline lands. Its box runs from the first sample to the latest. Shift makes that the smallest square that holds the pointer, and Alt extends it as far again on the other side of the first sample.
+- The outline stays in its box, reaches all four sides, and is symmetric both ways.
+- It's closed: before clipping and wrapping, a flood fill that crosses only the edges of cells can't get from outside the box to its middle.
+- It's round: it has only outermost cells of the filled ellipse. That's the cells whose middles are in the true one, with the box's middle rows and columns.
+
+**Every tool**
+- The preview is inside the grid, has each cell once, and is exactly symmetric in each mirror, for odd and even sizes.
+- Each `add` paints ink on the cells that it gains, and the earlier value on those that it takes back. It paints each once, and nothing else. `cancel` restores each covered cell once.
+- A finished change has just the cells of the preview, each once, with its earlier value and the ink.
+
+The proofs cover calls that return. They were checked with Int and the demo's threads as the cell type, and take it that `value_at` only reads. A cell's earlier value is what `value_at` gave when the cell became covered.
 
 ## What's only tested
-- Which cell a sample is in, which samples are refused, and that a pencil's path passes within a cell of everywhere that the pointer went, trembles left out.
-- That a pencil draws just what the rules above say, by comparison with a plain model, and that distant samples draw the same as the steps that join them.
-- That a line's steps are even, and that Shift picks the nearest end with equal steps.
-- That an ellipse is closed, stays in its box, is round, and has no doubled cells except at the tips of a thin one.
-- That the line and ellipse tools preview just those points, and what the keys do to them.
+- How ties are broken: where a walk passes exactly between two cells, where two snapped ends are equally near, and which side a circle takes when it's dragged along one row or column.
+- Which of a line's steps are the longer ones, within the limits above.
+- That an ellipse has no doubled cells except at the tips of a thin one, and that turning its box on its side turns it. Both are tried on boxes of up to 40 cells each way.
+- That `value_at` is only asked about cells of the grid, and that a picture which gets each paint ends up the same as one that gets the finished change.
+- What an `OutOfReach` holds and says.
+- That calls return, on strokes across the default margin, and on short ones in the far corners of the largest grid. No test draws right across that grid.
 
-Indexes and arithmetic are checked at run time where they aren't proved.
+Indexes and arithmetic are checked at run time where they aren't proved, so an overflow would panic, and never draw a wrong cell.
