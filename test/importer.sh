@@ -1,5 +1,6 @@
 #!/bin/sh
-# A program that imports the package has to pass `stet prove`, or it can't be released.
+# A program that imports the package has to pass `stet prove`, or it can't be released. That must
+# hold whatever its cells are, and however it reads them.
 set -eu
 
 package=$PWD
@@ -9,14 +10,47 @@ cd "$program"
 stet new . tool empty
 stet add "$package" local/pixeltools
 
-cat > src/main.stet <<'END'
-import local/pixeltools { Grid, Sample, Stroke }
+# Prints a whole stroke, given a cell type, an ink and a `value_at`.
+strokes=0
+stroke() {
+  strokes=$((strokes + 1))
+  name=stroke$strokes
+  echo "  var $name = Stroke<$1>.new(grid, :pencil, $2)"
+  echo "  _ = $name.add(Sample { x: 0.5, y: 0.5 }, $3)"
+  echo "  Console.print(\"{$name.preview().size} {$name.cancel().size} {$name.finish().size}\")"
+}
+
+{
+  cat <<'END'
+import local/pixeltools { Cell, Grid, Sample, Stroke }
+
+data Thread { name: Text, weight: F64 }
+type Tile = floor | wall(Int)
 
 fn main() {
-  var stroke = Stroke<F64>.new(Grid { width: 8, height: 3 }, :pencil, 1.0)
-  _ = stroke.add(Sample { x: 0.5, y: 0.5 }, _ => 0.0 / 0.0)
-  Console.print("{stroke.finish().size}")
-}
+  grid = Grid { width: 8, height: 3, mirror_x: true }
+  pixels = List.filled(3, List.filled(8, u32(0)))
+  var cache = Map<Cell, Int>()
 END
+  stroke 'F64' '1.0' '_ => 0.0 / 0.0'
+  stroke 'Bool' 'true' '_ => false'
+  stroke 'u32' '1' 'cell => pixels[cell.y][cell.x]'
+  stroke 'Int?' 'none' 'cell => cell.x'
+  stroke 'Text' '"red"' 'cell => "{cell.x}"'
+  stroke '[F32; 3]' '[1.0, 0.5, 0.0]' '_ => [0.0, 0.0, 0.0]'
+  stroke 'List<Int>' '[1]' 'cell => [cell.x]'
+  stroke 'Thread' 'Thread { name: "red", weight: 1.0 }' '_ => Thread { name: "", weight: 0.0 }'
+  stroke 'Tile' ':wall(2)' '_ => :floor'
+  stroke 'Int' '1' 'cell => cache.get_or_insert(cell, 3)'
+  stroke 'Int' '1' '_ => Random.below(5)'
+  echo '}'
+} > src/main.stet
 
-stet prove --thorough
+stet prove --thorough -v > verdicts.txt 2>&1 || { cat verdicts.txt; exit 1; }
+
+# Passing for these types is luck, unless the program had nothing to prove about the modules that
+# are generic over them.
+if grep -E '^deps/local.pixeltools/(pixeltools|drawing/overlay)\.stet:' verdicts.txt; then
+  echo "An importer has to prove those claims again for each cell type."
+  exit 1
+fi
