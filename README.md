@@ -96,13 +96,14 @@ These hold for every grid, and for strokes of any length.
 - Each `add` paints ink on the cells that it gains, and the earlier value on those that it takes back. It paints each once, and nothing else. `cancel` restores each covered cell once.
 - A finished change has just the cells of the preview, each once, with its earlier value and the ink.
 
-The proofs cover calls that return. They were checked with Int and the demo's threads as the cell type, and take it that `value_at` only reads. A cell's earlier value is what `value_at` gave when the cell became covered.
+The proofs cover calls that return. They were checked with Int and the demo's threads as the cell type, and take it that `value_at` only reads. Your program doesn't have to prove them again for its own cell type. A cell's earlier value is what `value_at` gave when the cell became covered.
 
 ## What's only tested
 - How ties are broken: where a walk passes exactly between two cells, where two snapped ends are equally near, and which side a circle takes when it's dragged along one row or column.
 - Which of a line's steps are the longer ones, within the limits above.
 - That an ellipse has no doubled cells except at the tips of a thin one, and that turning its box on its side turns it. Both are tried on boxes of up to 40 cells each way.
 - That `value_at` is only asked about cells of the grid, and that a picture which gets each paint ends up the same as one that gets the finished change.
+- That a program which imports the package passes `stet prove`, with ten cell types.
 - What an `OutOfReach` holds and says.
 - That calls return, on strokes across the default margin, and on short ones in the far corners of the largest grid. No test draws right across that grid.
 

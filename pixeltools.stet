@@ -56,41 +56,26 @@ pub type Stroke<T: Owned + Copy> {
   trail: Trail? = none,                            // Where a pencil has been.
   shape: ProofOnly<List<Point>> = proof_only([]),  // The latest line or ellipse.
 }
-  // The preview is inside the grid, and is exactly symmetric.
-  claim every cell: Cell {
-    if @overlay.covers(cell) { 0 <= cell.x < @grid.width and 0 <= cell.y < @grid.height }
-  }
-  claim every cell: Cell, image: Cell {
-    if are_images(@grid, cell, image) {
-      @overlay.covers(cell) == @overlay.covers(image)
-        and @overlay.is_settled(cell) == @overlay.is_settled(image)
-    }
+  // A plain claim on a generic type would have to be proved again by each importer, for its own
+  // cell type, and could stop its release.
+  claim every pub method {
+    if (old self).is_valid() { @is_valid() }
   }
 
-  // A pencil's preview is just where its trail lands, and a trail has no gaps or corners.
-  claim if @tool is :pencil {
-    if @trail is some(trail) {
-      shows(@overlay, @grid, trail.settled(), trail.draft())
-    } else {
-      shows(@overlay, @grid, [], [])
-    }
-  }
-
-  // That's the pointer's whole walk, with only its trembles and corners left out.
-  claim if @tool is :pencil and @trail is some(trail) {
-    every cell: Cell {
-      @overlay.covers(cell) == any point in tidied(trail.walk) { lands_on(@grid, point, cell) }
-    }
-  }
-
-  // Any other tool's preview is just where its latest shape lands.
-  claim if @tool is not :pencil { shows(@overlay, @grid, [], @shape) }
+// Whether a stroke covers just the cells where its pencil's trail, or its latest shape, lands.
+// Every stroke does, since it starts that way and its methods keep it so.
+spec fn Stroke.is_valid(self) -> Bool {
+  if @tool is not :pencil { return shows(@overlay, @grid, [], @shape) }
+  trail = @trail else return shows(@overlay, @grid, [], [])
+  shows(@overlay, @grid, trail.settled(), trail.draft())
+}
 
 // Begins a stroke that will put `ink` in cells. It covers nothing until it has a sample.
 pub fn Stroke.new(grid: Grid, tool: Tool, take ink: T) -> Stroke<T> {
   claim result.overlay.earlier.is_empty() and identical(result.overlay.ink, old ink)
   claim result.grid == grid and result.tool == tool
   claim result.start is none and result.trail is none
+  claim result.is_valid()
 
   Stroke { grid, tool, overlay: Overlay.new(ink) }
 }
@@ -178,7 +163,7 @@ fn square_corner(start: Point, pointer: Point) -> Point {
 
 // Nothing of a shape is settled, since the next sample replaces all of it.
 fn Stroke.draw_shape(edit self, points: [Point], value_at: fn(Cell) -> T) -> List<Paint<T>> {
-  proved require @tool is not :pencil
+  claim if @tool is not :pencil and (old self).is_valid() { @is_valid() }
   claim @shape == points
   claim moves_on(old @overlay, @overlay, result)
   claim every cell, value in @overlay.earlier {
@@ -190,7 +175,7 @@ fn Stroke.draw_shape(edit self, points: [Point], value_at: fn(Cell) -> T) -> Lis
 }
 
 fn Stroke.draw_freehand(edit self, to: Point, value_at: fn(Cell) -> T) -> List<Paint<T>> {
-  proved require @tool is :pencil
+  claim if @tool is :pencil and (old self).is_valid() { @is_valid() }
   claim @trail?.pointer() == to and follows(old @trail, @trail, to)
   claim moves_on(old @overlay, @overlay, result)
   claim every cell, value in @overlay.earlier {
@@ -202,7 +187,6 @@ fn Stroke.draw_freehand(edit self, to: Point, value_at: fn(Cell) -> T) -> List<P
   trail.extend(to)
   settled = cells_under(@grid, trail.settled()[already_settled..])
   draft = cells_under(@grid, trail.draft())
-  proof trail.is_tidied()
   @trail = trail
   @overlay.update(settled, draft, value_at)
 }
@@ -211,6 +195,33 @@ fn Stroke.draw_freehand(edit self, to: Point, value_at: fn(Cell) -> T) -> List<P
 pub fn Stroke.preview(self) -> List<Cell> {
   claim every cell: Cell { result.has(cell) == @overlay.covers(cell) }
   claim result.all_distinct(cell => cell)
+
+  // The preview is inside the grid, and is exactly symmetric.
+  claim if @is_valid() {
+    every cell in result { 0 <= cell.x < @grid.width and 0 <= cell.y < @grid.height }
+  }
+
+  claim every cell: Cell, image: Cell {
+    if @is_valid() and are_images(@grid, cell, image) { result.has(cell) == result.has(image) }
+  }
+
+  // A pencil shows the pointer's whole walk, with only its trembles and corners left out.
+  claim if @is_valid() and @tool is :pencil and @trail is some(trail) {
+    every cell: Cell {
+      result.has(cell) == any point in tidied(trail.walk) { lands_on(@grid, point, cell) }
+    }
+  }
+
+  // Any other tool shows its latest shape.
+  claim if @is_valid() and @tool is not :pencil {
+    every cell: Cell {
+      result.has(cell) == any point in @shape { lands_on(@grid, point, cell) }
+    }
+  }
+
+  proof {
+    if @trail is some(trail) { trail.is_tidied() }
+  }
 
   @overlay.earlier.keys()
 }

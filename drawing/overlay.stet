@@ -16,7 +16,6 @@ pub type Overlay<T: Owned + Copy> {
   pub readonly earlier: Map<Cell, T>,
   draft: Set<Cell>,
 }
-  claim every cell in @draft { @earlier.has(cell) }
 
 pub fn Overlay.new(take ink: T) -> Overlay<T> { Overlay { ink, earlier: Map(), draft: Set() } }
 
@@ -36,6 +35,7 @@ pub fn Overlay.update(
   }
 
   claim every cell: Cell { @covers(cell) == (@is_settled(cell) or draft.has(cell)) }
+  claim every cell in @draft { @covers(cell) }
 
   // A cell's earlier value is read when it becomes covered, and kept for as long as it stays so.
   claim every cell, value in @earlier {
@@ -49,7 +49,14 @@ pub fn Overlay.update(
   dropped = @draft.difference(wanted).into_list()
   added = wanted.filter(cell => not @covers(cell)).into_list()
 
+  prove every cell: Cell {
+    dropped.has(cell) == (@draft.has(cell) and not wanted.has(cell))
+  }
+
+  prove every cell: Cell { added.has(cell) == (wanted.has(cell) and not @covers(cell)) }
+
   restored = dropped.map(cell => Paint { cell, value: @earlier[cell] })
+  prove every cell in dropped { @covers(cell) }
   forget(edit @earlier, dropped)
   remember(edit @earlier, added, value_at)
   @draft = next_draft
