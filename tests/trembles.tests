@@ -60,3 +60,8 @@ test "a tremble onto an older part of the stroke leaves no hole in it" {
   expect changed([(0, 0), (3, 0), (1, 2), (1, 1), (1, 0), (1, 1), (0, 1)])
     == Set.of([(0, 0), (1, 0), (2, 0), (3, 0), (2, 1), (1, 2), (0, 1)])
 }
+
+// The line between these two passes exactly between (2, 1) and (2, 2).
+test "going out and back in two fast moves keeps the far cell, and doubles no corner" {
+  expect changed([(0, 0), (4, 3), (0, 0)]) == Set.of([(0, 0), (1, 1), (2, 2), (3, 2), (4, 3)])
+}
