@@ -16,6 +16,11 @@ pub fn join(from: Point, to: Point) -> List<Point> {
   line
 }
 
+// A pointer that goes straight back passes through the cells that it came by, so it's retracing.
+pub proof fn join_is_the_same_both_ways(a: Point, b: Point) {
+  claim join(b, a) == join(a, b).reversed()
+}
+
 // Returns a line whose steps, including its first and last, differ in length by at most one cell.
 pub fn even_line(from: Point, to: Point) -> List<Point> {
   claim is_even_line(result, from, to)

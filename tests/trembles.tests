@@ -65,3 +65,15 @@ test "a tremble onto an older part of the stroke leaves no hole in it" {
 test "going out and back in two fast moves keeps the far cell, and doubles no corner" {
   expect changed([(0, 0), (4, 3), (0, 0)]) == Set.of([(0, 0), (1, 1), (2, 2), (3, 2), (4, 3)])
 }
+
+test "a fast return along any line draws just that line" {
+  grid = Grid { width: 25, height: 25 }
+  for x in 0..25 {
+    for y in 0..25 {
+      if max((x - 12).abs(), (y - 12).abs()) < 2 { continue }  // That's a tremble.
+      out = changed([(12, 12), (x, y)], grid)
+      expect changed([(12, 12), (x, y), (12, 12)], grid) == out
+      expect changed([(12, 12), (x, y), (12, 12), (x, y)], grid) == out
+    }
+  }
+}
