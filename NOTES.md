@@ -2,7 +2,7 @@
 
 ## Open questions about the spec
 - **Does a tremble undo the step that began a retracing?** Through (0,0), (3,0), (1,0), (2,0), the last step out and back is a tremble, and just before it (3,0) wasn't shown. But no cell older than the latest two may be taken back, so here (3,0) stays. A hand that trembles to one side and then backward can leave a stray cell in the same way.
-- **Should a fast return always keep the far cell?** Where the join between two samples passes exactly between two cells, it takes the one nearer to its end. So (0,0), (4,3), (0,0) comes back through another cell than it went out by. That isn't retracing, and (4,3) goes as a tremble.
+- **Should a fast return that ends somewhere else keep the far cell?** (0,0), (4,3), (2,1) goes out through (2,2) and comes back through (2,1). That isn't retracing, so (4,3) goes as a tremble. The alternative is never to count a step as a tremble if it's part of a longer move between two samples, but then a stroke would depend on how fast it's drawn.
 - **Do lines always snap?** The spec doesn't say what the modifier keys do. Here a line ends under the pointer, with steps as even as they can be, and Shift moves its end so that they're all the same length.
 - **Where is the mirror's axis?** Here it's always the middle of the grid.
 - **Is a cell that already had the ink's value a change?** Here it is, since a cell value can be of any type, even one that can't be compared.

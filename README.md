@@ -74,7 +74,7 @@ These hold for every grid, and for strokes of any length.
 - A sample is refused only if it's beyond the margin or isn't a number, and always then. A refused sample changes nothing.
 
 **The pencil**
-- From each sample to the next, the pointer's *walk* goes cell by cell, within half a cell of the straight line.
+- From each sample to the next, the pointer's *walk* goes cell by cell, within half a cell of the straight line. Where that passes exactly between two cells, the walk takes the lower or the right one, so it has the same cells in both directions.
 - The preview is exactly the cells where one path lands, after clipping, wrapping and mirroring. That path is the walk with its trembles and then its corners left out, by the rules above. [drawing/tidying.stet](drawing/tidying.stet) states them for the proof.
 - The path has no gaps, never turns through an L-shaped corner, and runs from the first sample's cell to the latest one's.
 - It has only cells of the walk. It passes through or beside each of them, unless the pointer just stepped out to that one and straight back.
@@ -99,7 +99,8 @@ These hold for every grid, and for strokes of any length.
 The proofs cover calls that return. They were checked with Int and the demo's threads as the cell type, and take it that `value_at` only reads. Your program doesn't have to prove them again for its own cell type. A cell's earlier value is what `value_at` gave when the cell became covered.
 
 ## What's only tested
-- How ties are broken: where a walk passes exactly between two cells, where two snapped ends are equally near, and which side a circle takes when it's dragged along one row or column.
+- How ties are broken: where two snapped ends are equally near, and which side a circle takes when it's dragged along one row or column.
+- That a pencil which goes out and straight back in two samples draws just the line between them. It's tried for lines of up to 13 cells.
 - Which of a line's steps are the longer ones, within the limits above.
 - That an ellipse has no doubled cells except at the tips of a thin one, and that turning its box on its side turns it. Both are tried on boxes of up to 40 cells each way.
 - That `value_at` is only asked about cells of the grid, and that a picture which gets each paint ends up the same as one that gets the finished change.

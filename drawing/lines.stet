@@ -2,7 +2,7 @@
 
 part lines_lemmas
 
-import ./point { Point, has_no_gaps, is_in_box }
+import ./point { Point, has_no_gaps, is_in_box, touches }
 
 // Returns the points that are nearest to the true line, with both of its ends. Its first and last
 // steps are about half as long as the others, so that two joins in a row meet in a whole step.
@@ -10,15 +10,30 @@ pub fn join(from: Point, to: Point) -> List<Point> {
   claim is_join(result, from, to)
 
   if from == to { return [from] }
-  (along, across) = extents(from, to)
-  line = List.filled_by(along + 1, i => toward(from, to, i, (2 * i * across + along) / (2 * along)))
-  proof rounded_is_straight(line, from, to)
+  (along, _) = extents(from, to)
+  line = List.filled_by(along + 1, i => Point {
+    x: partway(from.x, to.x, i, along),
+    y: partway(from.y, to.y, i, along),
+  })
+
+  proof sampled_is_straight(line, from, to)
   line
+}
+
+// Rounds a position that's some of the way from `start` to `end`. A tie goes to the larger one, as
+// a sample on a cell's edge does, so the direction makes no difference.
+fn partway(start: Int, end: Int, done: Int, total: Int) -> Int {
+  require total >= 1
+  claim holds_partway(result, start, end, done, total)
+
+  start + (2 * done * (end - start) + total).floor_div(2 * total)
 }
 
 // A pointer that goes straight back passes through the cells that it came by, so it's retracing.
 pub proof fn join_is_the_same_both_ways(a: Point, b: Point) {
   claim join(b, a) == join(a, b).reversed()
+
+  joins_match(join(a, b), join(b, a), a, b)
 }
 
 // Returns a line whose steps, including its first and last, differ in length by at most one cell.
@@ -88,7 +103,22 @@ fn toward(from: Point, to: Point, along: Int, across: Int) -> Point {
 }
 
 pub spec fn is_join(line: [Point], from: Point, to: Point) -> Bool {
-  connects(line, from, to) and is_straight(line, from, to, half_cells: 1)
+  connects(line, from, to)
+    and is_straight(line, from, to, half_cells: 1)
+    and (from == to or is_sampled(line, from, to))
+}
+
+// Whether a line has the points that a pointer is in, at even intervals along the true line.
+spec fn is_sampled(line: [Point], from: Point, to: Point) -> Bool {
+  every i in 0..line.size {
+    holds_partway(line[i].x, from.x, to.x, i, line.size - 1)
+      and holds_partway(line[i].y, from.y, to.y, i, line.size - 1)
+  }
+}
+
+// This is index - 1/2 <= start + (end - start) * done / total < index + 1/2, without its fractions.
+spec fn holds_partway(index: Int, start: Int, end: Int, done: Int, total: Int) -> Bool {
+  -total <= 2 * ((end - start) * done - (index - start) * total) < total
 }
 
 pub spec fn is_even_line(line: [Point], from: Point, to: Point) -> Bool {

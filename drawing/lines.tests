@@ -13,10 +13,10 @@ test "joins along one slope meet in a whole step" {
     """
 }
 
-test "a join that passes exactly between two cells takes the one nearer to its end" {
+test "a join that passes exactly between two cells takes the lower or the right one" {
   (x, y) = (each(-1, 1), each(-1, 1))
-  expect join(at(0, 0), at(2 * x, y))[1] == at(x, y)
-  expect join(at(0, 0), at(x, 2 * y))[1] == at(x, y)
+  expect join(at(0, 0), at(2 * x, y))[1] == at(x, max(y, 0))
+  expect join(at(0, 0), at(x, 2 * y))[1] == at(max(x, 0), y)
 }
 
 test "a join stays within half a cell of the true line" (x: Near, y: Near, dx: Near, dy: Near) {
@@ -24,6 +24,12 @@ test "a join stays within half a cell of the true line" (x: Near, y: Near, dx: N
   length = max(dx.abs(), dy.abs())
   expect points.size == length + 1
   expect points.all(point => 2 * ((point.x - x) * dy - (point.y - y) * dx).abs() <= length)
+}
+
+// The pointer can cross the largest grid and both of its margins.
+test "the longest join doesn't overflow" {
+  length = 3 * (1 << 28)
+  expect partway(0, length, length, length) == length and partway(length, 0, length, length) == 0
 }
 
 // The lengths of a line's steps, in order.

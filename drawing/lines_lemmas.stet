@@ -131,29 +131,60 @@ proof fn cut_is_straight(line: [Point], from: Point, to: Point) {
   }
 }
 
-spec fn rounded_at(index: Int, along: Int, across: Int) -> Int {
-  require along >= 1
-
-  (2 * index * across + along) / (2 * along)
+// On the longer axis a join moves one cell at a time, and on the other it doesn't overshoot.
+proof fn partway_is_between(index: Int, start: Int, end: Int, done: Int, total: Int) {
+  require 0 <= done <= total, (end - start).abs() <= total
+  require holds_partway(index, start, end, done, total)
+  claim min(start, end) <= index <= max(start, end)
+  claim if done == 0 { index == start }
+  claim if done == total { index == end }
+  claim if end - start == total { index == start + done }
+  claim if start - end == total { index == start - done }
 }
 
-proof fn rounded_is_straight(line: [Point], from: Point, to: Point) {
-  spec along = cell_count(from, to) - 1
-  spec across = step_count(from, to) - 1
+proof fn partway_moves_little(index: Int, next: Int, start: Int, end: Int, done: Int, total: Int) {
+  require (end - start).abs() <= total
+  require holds_partway(index, start, end, done, total)
+  require holds_partway(next, start, end, done + 1, total)
+  claim -1 <= next - index <= 1
+}
 
-  require from != to, line.size == along + 1
-  require every i in 0..line.size { is_moved(line[i], from, to, i, rounded_at(i, along, across)) }
+proof fn partway_is_the_same_back(index: Int, back: Int, a: Int, b: Int, done: Int, total: Int) {
+  require holds_partway(index, a, b, done, total), holds_partway(back, b, a, total - done, total)
+  claim back == index
+}
 
+proof fn sampled_is_straight(line: [Point], from: Point, to: Point) {
+  require from != to, line.size == cell_count(from, to), is_sampled(line, from, to)
   claim is_join(line, from, to)
 
-  prove rounded_at(0, along, across) == 0 and rounded_at(along, along, across) == across
-  prove every i in 0..line.size { 0 <= rounded_at(i, along, across) <= across }
-  prove every i in 1..line.size {
-    0 <= rounded_at(i, along, across) - rounded_at(i - 1, along, across) <= 1
+  total = line.size - 1
+  prove every i in 0..line.size {
+    is_in_box(line[i], from, to)
+      and 2 * drift(line[i], from, to) <= total
+      and max((line[i].x - from.x).abs(), (line[i].y - from.y).abs()) == i
+      and (i > 0 or line[i] == from)
+      and (i < total or line[i] == to)
+  } by {
+    partway_is_between(line[i].x, from.x, to.x, i, total)
+    partway_is_between(line[i].y, from.y, to.y, i, total)
   }
 
-  prove every i in 0..line.size { 2 * drift(line[i], from, to) <= along } by {
-    drift_of_move(line[i], from, to, i, rounded_at(i, along, across))
+  prove every i in 1..line.size { touches(line[i - 1], line[i]) } by {
+    partway_moves_little(line[i - 1].x, line[i].x, from.x, to.x, i - 1, total)
+    partway_moves_little(line[i - 1].y, line[i].y, from.y, to.y, i - 1, total)
+  }
+}
+
+proof fn joins_match(out: [Point], back: [Point], a: Point, b: Point) {
+  require is_join(out, a, b), is_join(back, b, a)
+  claim back == out.reversed()
+
+  if a == b { return }
+  total = out.size - 1
+  prove every i in 0..out.size { back[total - i] == out[i] } by {
+    partway_is_the_same_back(out[i].x, back[total - i].x, a.x, b.x, i, total)
+    partway_is_the_same_back(out[i].y, back[total - i].y, a.y, b.y, i, total)
   }
 }
 

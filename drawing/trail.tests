@@ -32,9 +32,9 @@ test "a tremble after retracing doesn't lose the far cell" {
   expect picture(through([at(0, 0), at(3, 0), at(1, 0), at(2, 0)])) == "####"
 }
 
-// Both joins pass exactly between (2, 1) and (2, 2), and each takes the one nearer to its end.
+// The way out passes through (2, 2), and the way back ends at (2, 1).
 test "a fast return through other cells isn't retracing" {
-  expect picture(through([at(0, 0), at(4, 3), at(0, 0)])) == """
+  expect picture(through([at(0, 0), at(4, 3), at(2, 1)])) == """
     #...
     .##.
     ..##
