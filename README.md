@@ -87,7 +87,7 @@ These hold for every grid, and for strokes of any length.
 
 **Ellipses**
 - The preview is exactly where one outline lands. Its box runs from the first sample to the latest. Shift makes that the smallest square that holds the pointer, and Alt extends it as far again on the other side of the first sample.
-- The outline stays in its box, reaches all four sides, and is symmetric both ways.
+- The outline stays in its box, has a cell in each of its rows and columns, and is symmetric both ways.
 - It's closed: before clipping and wrapping, a flood fill that crosses only the edges of cells can't get from outside the box to its middle.
 - It's round: it has only outermost cells of the filled ellipse. That's the cells whose middles are in the true one, with the box's middle rows and columns.
 

@@ -24,6 +24,7 @@ pub fn outline(a: Point, b: Point) -> List<Point> {
   prove unfolds(arc, points, a, b)
   proof unfolded_is_on_rim(arc, points, a, b)
   proof unfolded_is_balanced(arc, points, a, b)
+  proof unfolded_spans(arc, points, a, b)
   proof unfolded_is_closed(arc, points, a, b)
   points
 }
@@ -78,6 +79,7 @@ fn is_inside(x: Int, y: Int, width: Int, height: Int) -> Bool {
 pub spec fn is_ellipse(points: [Point], a: Point, b: Point) -> Bool {
   (every point in points { is_in_box(point, a, b) and is_on_rim(point, a, b) })
     and is_balanced(points, a, b)
+    and spans(points, a, b)
     and is_closed(points, a, b)
 }
 
@@ -91,6 +93,17 @@ spec fn is_balanced(points: [Point], a: Point, b: Point) -> Bool {
 spec fn has_images(points: [Point], point: Point, a: Point, b: Point) -> Bool {
   (any other in points { point.x + other.x == a.x + b.x and point.y == other.y })
     and any other in points { point.y + other.y == a.y + b.y and point.x == other.x }
+}
+
+// Whether some points are in every column and row of a box. A thin ellipse has nothing inside its
+// tips, so it could have gaps there and still be closed.
+spec fn spans(points: [Point], a: Point, b: Point) -> Bool {
+  (every x in min(a.x, b.x)..=max(a.x, b.x) {
+    any point in points { point.x == x }
+  })
+    and every y in min(a.y, b.y)..=max(a.y, b.y) {
+      any point in points { point.y == y }
+    }
 }
 
 // Whether a flood fill that starts outside a box can't get past some points to the box's middle.

@@ -156,6 +156,41 @@ proof fn unfolded_is_balanced(arc: [Point], points: [Point], a: Point, b: Point)
   prove points.has(Point { x: left, y: top + arc[arc.size - 1].y })
 }
 
+proof fn unfolded_has_column(arc: [Point], points: [Point], a: Point, b: Point, x: Int) {
+  require unfolds(arc, points, a, b), min(a.x, b.x) <= x <= max(a.x, b.x)
+  claim any point in points { point.x == x }
+
+  misses_no_row_or_column(arc, depth(x, a.x, b.x), 0)
+  inset = arc.first_where(point => point.x == depth(x, a.x, b.x)) else return
+  prove points.has(Point { x, y: min(a.y, b.y) + inset.y })
+}
+
+proof fn unfolded_has_row(arc: [Point], points: [Point], a: Point, b: Point, y: Int) {
+  require unfolds(arc, points, a, b), min(a.y, b.y) <= y <= max(a.y, b.y)
+  claim any point in points { point.y == y }
+
+  misses_no_row_or_column(arc, 0, depth(y, a.y, b.y))
+  inset = arc.first_where(point => point.y == depth(y, a.y, b.y)) else return
+  prove points.has(Point { x: min(a.x, b.x) + inset.x, y })
+}
+
+proof fn unfolded_spans(arc: [Point], points: [Point], a: Point, b: Point) {
+  require unfolds(arc, points, a, b)
+  claim spans(points, a, b)
+
+  prove every x in min(a.x, b.x)..=max(a.x, b.x) {
+    any point in points { point.x == x }
+  } by {
+    unfolded_has_column(arc, points, a, b, x)
+  }
+
+  prove every y in min(a.y, b.y)..=max(a.y, b.y) {
+    any point in points { point.y == y }
+  } by {
+    unfolded_has_row(arc, points, a, b, y)
+  }
+}
+
 spec fn is_enclosed(arc: [Point], point: Point, a: Point, b: Point) -> Bool {
   is_walled_in(arc, depth(point.x, a.x, b.x), depth(point.y, a.y, b.y))
 }
