@@ -53,7 +53,7 @@ A `Sample { x, y, shift, alt }` is measured in cells, so divide screen positions
 | `width`, `height` | Its size in cells, from 1 to 2^28. |
 | `mirror_x`, `mirror_y` | The left and right halves, or the top and bottom ones, mirror each other. |
 | `wrap_x`, `wrap_y` | What leaves at one side comes back at the other. Otherwise it's clipped. Pass the pointer's real position, and don't wrap it yourself. |
-| `margin` | How far outside the grid a sample may be: 65,536 cells unless you set it. A sample takes time and memory in proportion to the length that it draws, so this keeps a wild one from stalling you. |
+| `margin` | How far outside the grid a sample may be: 65,536 cells unless you set it. A sample takes time and memory in proportion to the length that it draws, so this keeps a wild one from stalling you. A pencil keeps about 16 bytes for each cell that it passes, even off the grid, until its stroke ends, so set a small margin if you don't trust the samples. |
 
 `add` fails with `OutOfReach` for a sample that's beyond the margin or isn't a number. The stroke is unchanged, and can go on.
 
@@ -64,7 +64,7 @@ It follows the pointer cell by cell, including the cells that join distant sampl
 - Corners are removed from the steps that remain. So the two latest cells can both be taken back, but no older one.
 - A cell that the rest of the stroke covers, directly or through a mirror or a wrap, stays.
 
-This has two limits. Movement can't show whether a one-cell spur was meant, so it goes, even at the stroke's start or end. And a pointer that circles among three or four cells, or goes back two, can still leave an L.
+This has two limits. Movement can't show whether a one-cell spur was meant, so it goes, even at the stroke's start or end. And a pointer that circles among three or four cells, or goes back two, can still leave an L. A tremble to one side and then one backward count as retracing, so the first stray cell stays.
 
 ## What's proved
 These hold for every grid, and for strokes of any length.
@@ -106,6 +106,6 @@ The proofs cover calls that return. They were checked with Int and the demo's th
 - That `value_at` is only asked about cells of the grid, and that a picture which gets each paint ends up the same as one that gets the finished change.
 - That a program which imports the package passes `stet prove`, with ten cell types.
 - What an `OutOfReach` holds and says.
-- That calls return, on strokes across the default margin, and on short ones in the far corners of the largest grid. No test draws right across that grid.
+- That calls return, on strokes across the default margin, and on short ones in the far corners of the largest grid. No test draws right across that grid, which would take some 40 GB.
 
 Indexes and arithmetic are checked at run time where they aren't proved, so an overflow would panic, and never draw a wrong cell.

@@ -8,6 +8,8 @@ expect picture(sized(2, 3)) == "##\n##\n##"
 expect picture(sized(3, 3)) == ".#.\n#.#\n.#."
 expect picture(sized(4, 4)) == ".##.\n#..#\n#..#\n.##."
 
+expect picture(sized(9, 4)) == "..#####..\n##.....##\n##.....##\n..#####.."
+
 expect picture(sized(13, 9)) == """
   ....#####....
   ..##.....##..

@@ -27,6 +27,19 @@ test "Shift snaps a line for as long as it's held" {
   expect drawn(wide, :line, released) == drawn(wide, :line, [over(0, 0), over(6, 2)])
 }
 
+test "a snapped line may end off the grid, and is then clipped" {
+  expect drawn(wide, :line, [over(0, 0), Sample { ..over(7, 2), shift: true }]) == """
+    ###.....
+    ...###..
+    ......##
+    """
+}
+
+test "a cell that's between two steps goes to the one nearer to the line's end" {
+  expect drawn(wide, :line, [over(0, 0), over(2, 1)]) == "#.......\n.##.....\n........"
+  expect drawn(wide, :line, [over(2, 1), over(0, 0)]) == "##......\n..#.....\n........"
+}
+
 test "a line that wraps onto itself changes each cell once" {
   var sheet = Sheet { grid: Grid { ..wide, wrap_x: true } }
   changes = sheet.drag(:line, '#', [over(0, 1), over(-100, 1)]).finish()
