@@ -79,7 +79,7 @@ proof fn count_step(line: [Point], from: Point, to: Point, at: Int) {
   } by {
     // A cell is in a step if it isn't before that one, but is before the next.
     is_before_step(i, step, line.size, steps)
-    is_before_step(i, step + 1, line.size, steps)
+    is_before_step(i, step + 1, line.size, steps)  // This is the next.
   }
 
   (x, y) = (line[at].x, line[at].y)
@@ -275,7 +275,6 @@ proof fn snap_is_nearest(end: Point, from: Point, to: Point, best: Int) {
   claim is_nearest_snap(end, from, to)
 
   snapped_length_is_a_multiple(length, best)
-  prove cell_count(from, end) == snapped_length(length, best) and step_count(from, end) == best
   prove square_distance(end, to) == exact_miss(length, wanted, best) by {
     (along, across) = (snapped_length(length, best) - length, best - wanted)
 
