@@ -20,7 +20,7 @@
 6. A line's steps differ by at most one cell, and a snapped line's are all the same.
 7. An ellipse is closed, fills its box, and looks the same from each side.
 8. A tremble leaves no trace: I get the stroke that a steady hand would have drawn, unless the tremble is part of a retracing.
-9. Going out two or more cells and straight back to where I began draws just the line between, however fast I move.
+9. A stroke that flicks out two or more cells, and straight back, draws just the line between.
 10. My choice of cell type never stops my program's release.
 
 ## Other rules that a user would notice
