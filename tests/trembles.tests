@@ -45,7 +45,7 @@ test "a spur at the end goes, but retracing keeps the far cell" {
   expect changed([(0, 0), (3, 0), (2, 0), (1, 0)]) == Set.of([(0, 0), (1, 0), (2, 0), (3, 0)])
 }
 
-// NOTES.md asks the owner about this one.
+// Mending the dent would take back a cell that has settled, which is never done.
 test "a tremble to one side and then backward begins a retracing, and leaves a dent" {
   expect changed([(0, 0), (2, 0), (2, 1), (2, 0), (1, 0), (2, 0), (4, 0)])
     == Set.of([(0, 0), (1, 0), (2, 1), (3, 0), (4, 0)])
