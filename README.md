@@ -92,7 +92,7 @@ These hold for every grid, and for strokes of any length.
 - It's round: it has only outermost cells of the filled ellipse. That's the cells whose middles are in the true one, with the box's middle rows and columns.
 
 **Every tool**
-- The preview is inside the grid, has each cell once, and is exactly symmetric in each mirror, for odd and even sizes.
+- The preview is inside the grid, has each cell once, and is exactly symmetric in each mirror, for odd and even sizes. That holds whatever code makes or changes a stroke, since only [drawing/cover.stet](drawing/cover.stet) can change its cells, and all code there has to prove it.
 - Each `add` paints ink on the cells that it gains, and the earlier value on those that it takes back. It paints each once, and nothing else. `cancel` restores each covered cell once.
 - A finished change has just the cells of the preview, each once, with its earlier value and the ink.
 

@@ -6,9 +6,9 @@
 pub module
 
 import ./drawing/ellipse
-import ./drawing/grid as grids { cells_under, holds, is_in_reach, lands_on, point_at }
+import ./drawing/grid as grids { are_images, holds, is_in_reach, lands_on, point_at }
 import ./drawing/lines
-import ./drawing/overlay as overlays { Overlay, repaints }
+import ./drawing/overlay as overlays { Overlay, remembers, repaints }
 import ./drawing/point { Point, is_in_box }
 import ./drawing/tidying { tidied }
 import ./drawing/trail { Trail, walks_on }
@@ -49,7 +49,6 @@ OutOfReach is Shown {
 
 // One use of a tool, from when the pointer goes down until it comes up.
 pub type Stroke<T: Owned + Copy> {
-  grid: Grid,
   tool: Tool,
   overlay: Overlay<T>,
   start: Point? = none,                            // Where the first sample was.
@@ -57,27 +56,30 @@ pub type Stroke<T: Owned + Copy> {
   shape: ProofOnly<List<Point>> = proof_only([]),  // The latest line or ellipse.
 }
   // A plain claim on a generic type would have to be proved again by each importer, for its own
-  // cell type, and could stop its release.
+  // cell type, and could stop its release. So it's the overlay's Cover that claims to be on the
+  // grid and symmetric, which holds whatever code makes or changes a stroke.
   claim every pub method {
     if (old self).is_valid() { @is_valid() }
   }
 
+fn Stroke.grid(self) -> Grid { @overlay.cover.grid }
+
 // Whether a stroke covers just the cells where its pencil's trail, or its latest shape, lands.
 // Every stroke does, since it starts that way and its methods keep it so.
 spec fn Stroke.is_valid(self) -> Bool {
-  if @tool is not :pencil { return shows(@overlay, @grid, [], @shape) }
-  trail = @trail else return shows(@overlay, @grid, [], [])
-  shows(@overlay, @grid, trail.settled(), trail.draft())
+  if @tool is not :pencil { return shows(@overlay, [], @shape) }
+  trail = @trail else return shows(@overlay, [], [])
+  shows(@overlay, trail.settled(), trail.draft())
 }
 
 // Begins a stroke that will put `ink` in cells. It covers nothing until it has a sample.
 pub fn Stroke.new(grid: Grid, tool: Tool, take ink: T) -> Stroke<T> {
-  claim result.overlay.earlier.is_empty() and identical(result.overlay.ink, old ink)
-  claim result.grid == grid and result.tool == tool
+  claim result.overlay.cover.cells.is_empty() and identical(result.overlay.ink, old ink)
+  claim result.grid() == grid and result.tool == tool
   claim result.start is none and result.trail is none
   claim result.is_valid()
 
-  Stroke { grid, tool, overlay: Overlay.new(ink) }
+  Stroke { tool, overlay: Overlay.new(grid, ink) }
 }
 
 // Follows the pointer, and returns the cells whose preview has changed: ink for those that are
@@ -87,11 +89,9 @@ pub fn Stroke.new(grid: Grid, tool: Tool, take ink: T) -> Stroke<T> {
 // the preview may be painted straight into that picture. A refused sample changes nothing.
 pub fn Stroke.add(edit self, sample: Sample, value_at: fn(Cell) -> T) -> List<Paint<T>>
     fails OutOfReach {
-  claim succeeds == is_in_reach(@grid, sample.x, sample.y)
+  claim succeeds == is_in_reach(@grid(), sample.x, sample.y)
   claim if fails { identical(self, old self) }
-  claim if succeeds {
-    repaints(result, old @overlay.earlier, @overlay.earlier, old @overlay.ink)
-  }
+  claim if succeeds { repaints(result, old @overlay, @overlay.cover.cells) }
 
   // A pencil keeps up with the pointer, and never loses a cell that has settled.
   claim if succeeds and @tool is :pencil {
@@ -102,7 +102,7 @@ pub fn Stroke.add(edit self, sample: Sample, value_at: fn(Cell) -> T) -> List<Pa
     if (old @overlay).is_settled(cell) { @overlay.is_settled(cell) }
   }
 
-  spec pointer = point_at(old @grid, sample.x, sample.y)
+  spec pointer = point_at((old self).grid(), sample.x, sample.y)
   claim if succeeds {
     pointer is some(latest) and holds(latest, sample.x, sample.y)
   }
@@ -120,14 +120,14 @@ pub fn Stroke.add(edit self, sample: Sample, value_at: fn(Cell) -> T) -> List<Pa
     is_dragged_ellipse(@shape, first, latest, sample)
   }
 
-  claim every cell, value in @overlay.earlier {
-    identical(value, (old @overlay.earlier).get(cell) else value_at(cell))
-  }
+  claim remembers(old @overlay, @overlay, value_at)
 
-  claim @grid == old @grid and @tool == old @tool and identical(@overlay.ink, old @overlay.ink)
+  claim @grid() == (old self).grid()
+    and @tool == old @tool
+    and identical(@overlay.ink, old @overlay.ink)
 
-  point = point_at(@grid, sample.x, sample.y)
-    else fail OutOfReach { x: sample.x, y: sample.y, margin: @grid.margin }
+  point = point_at(@grid(), sample.x, sample.y)
+    else fail OutOfReach { x: sample.x, y: sample.y, margin: @grid().margin }
 
   start = @start else point
   @start = start
@@ -166,29 +166,24 @@ fn Stroke.draw_shape(edit self, points: [Point], value_at: fn(Cell) -> T) -> Lis
   claim if @tool is not :pencil and (old self).is_valid() { @is_valid() }
   claim @shape == points
   claim moves_on(old @overlay, @overlay, result)
-  claim every cell, value in @overlay.earlier {
-    identical(value, (old @overlay.earlier).get(cell) else value_at(cell))
-  }
+  claim remembers(old @overlay, @overlay, value_at)
 
   @shape = proof_only(points)
-  @overlay.update(Set(), cells_under(@grid, points), value_at)
+  @overlay.update([], points, value_at)
 }
 
 fn Stroke.draw_freehand(edit self, to: Point, value_at: fn(Cell) -> T) -> List<Paint<T>> {
   claim if @tool is :pencil and (old self).is_valid() { @is_valid() }
   claim @trail?.pointer() == to and follows(old @trail, @trail, to)
   claim moves_on(old @overlay, @overlay, result)
-  claim every cell, value in @overlay.earlier {
-    identical(value, (old @overlay.earlier).get(cell) else value_at(cell))
-  }
+  claim remembers(old @overlay, @overlay, value_at)
 
   var trail = @trail.take() else Trail.new(to)
   already_settled = trail.settled().size
   trail.extend(to)
-  settled = cells_under(@grid, trail.settled()[already_settled..])
-  draft = cells_under(@grid, trail.draft())
+  paints = @overlay.update(trail.settled()[already_settled..], trail.draft(), value_at)
   @trail = trail
-  @overlay.update(settled, draft, value_at)
+  paints
 }
 
 // Returns every cell that the stroke covers so far, each once.
@@ -197,25 +192,22 @@ pub fn Stroke.preview(self) -> List<Cell> {
   claim result.all_distinct(cell => cell)
 
   // The preview is inside the grid, and is exactly symmetric.
-  claim if @is_valid() {
-    every cell in result { 0 <= cell.x < @grid.width and 0 <= cell.y < @grid.height }
-  }
-
+  claim every cell in result { 0 <= cell.x < @grid().width and 0 <= cell.y < @grid().height }
   claim every cell: Cell, image: Cell {
-    if @is_valid() and are_images(@grid, cell, image) { result.has(cell) == result.has(image) }
+    if are_images(@grid(), cell, image) { result.has(cell) == result.has(image) }
   }
 
   // A pencil shows the pointer's whole walk, with only its trembles and corners left out.
   claim if @is_valid() and @tool is :pencil and @trail is some(trail) {
     every cell: Cell {
-      result.has(cell) == any point in tidied(trail.walk) { lands_on(@grid, point, cell) }
+      result.has(cell) == any point in tidied(trail.walk) { lands_on(@grid(), point, cell) }
     }
   }
 
   // Any other tool shows its latest shape.
   claim if @is_valid() and @tool is not :pencil {
     every cell: Cell {
-      result.has(cell) == any point in @shape { lands_on(@grid, point, cell) }
+      result.has(cell) == any point in @shape { lands_on(@grid(), point, cell) }
     }
   }
 
@@ -223,7 +215,7 @@ pub fn Stroke.preview(self) -> List<Cell> {
     if @trail is some(trail) { trail.is_tidied() }
   }
 
-  @overlay.earlier.keys()
+  @overlay.cover.cells.keys()
 }
 
 // Ends the stroke, and returns one change for each cell of its preview.
@@ -234,7 +226,7 @@ pub fn Stroke.finish(take self) -> List<Change<T>> {
   }
 
   claim every change in result {
-    identical(change.before, (old @overlay.earlier)[change.cell])
+    identical(some(change.before), (old @overlay).earlier(change.cell))
       and identical(change.after, old @overlay.ink)
   }
 
@@ -243,9 +235,9 @@ pub fn Stroke.finish(take self) -> List<Change<T>> {
 
 // Abandons the stroke, and returns the paints that erase its preview.
 pub fn Stroke.cancel(take self) -> List<Paint<T>> {
-  claim repaints(result, old @overlay.earlier, Map(), old @overlay.ink)
+  claim repaints(result, old @overlay, Set())
 
-  @overlay.earlier.map((cell, value) => Paint { cell, value })
+  @overlay.erasure()
 }
 
 // Whether a pencil's walk has begun at a point, or gone on to it in a straight line.
@@ -281,32 +273,23 @@ spec fn is_halfway(middle: Point, a: Point, b: Point) -> Bool {
   a.x + b.x == 2 * middle.x and a.y + b.y == 2 * middle.y
 }
 
-// Whether an overlay has kept its ink and its settled cells, and some paints show what changed.
+// Whether an overlay has kept its grid, ink and settled cells, and some paints show what changed.
 spec fn moves_on<T: Owned + Copy>(
   before: Overlay<T>,
   after: Overlay<T>,
   paints: [Paint<T>],
 ) -> Bool {
-  identical(after.ink, before.ink)
-    and repaints(paints, before.earlier, after.earlier, before.ink)
+  after.cover.grid == before.cover.grid
+    and identical(after.ink, before.ink)
+    and repaints(paints, before, after.cover.cells)
     and every cell: Cell {
       if before.is_settled(cell) { after.is_settled(cell) }
     }
 }
 
-// Whether one of a grid's mirrors takes a cell to another.
-spec fn are_images(grid: Grid, a: Cell, b: Cell) -> Bool {
-  (grid.mirror_x and a.x + b.x == grid.width - 1 and a.y == b.y)
-    or (grid.mirror_y and a.y + b.y == grid.height - 1 and a.x == b.x)
-}
-
 // Whether an overlay covers just the cells that a path lands on, with only its first part settled.
-spec fn shows<T: Owned + Copy>(
-  overlay: Overlay<T>,
-  grid: Grid,
-  settled: [Point],
-  draft: [Point],
-) -> Bool {
+spec fn shows<T: Owned + Copy>(overlay: Overlay<T>, settled: [Point], draft: [Point]) -> Bool {
+  grid = overlay.cover.grid
   every cell: Cell {
     overlay.is_settled(cell) == (any point in settled { lands_on(grid, point, cell) })
       and overlay.covers(cell)

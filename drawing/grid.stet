@@ -80,6 +80,16 @@ pub fn cells_under(grid: Grid, points: [Point]) -> Set<Cell> {
   cells
 }
 
+pub spec fn is_on(grid: Grid, cell: Cell) -> Bool {
+  0 <= cell.x < grid.width and 0 <= cell.y < grid.height
+}
+
+// Whether one of a grid's mirrors takes a cell to another.
+pub spec fn are_images(grid: Grid, a: Cell, b: Cell) -> Bool {
+  (grid.mirror_x and a.x + b.x == grid.width - 1 and a.y == b.y)
+    or (grid.mirror_y and a.y + b.y == grid.height - 1 and a.x == b.x)
+}
+
 pub spec fn lands_on(grid: Grid, point: Point, cell: Cell) -> Bool {
   lands_at(point.x, cell.x, grid.width, grid.wrap_x, grid.mirror_x)
     and lands_at(point.y, cell.y, grid.height, grid.wrap_y, grid.mirror_y)
