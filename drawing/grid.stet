@@ -53,6 +53,16 @@ pub spec fn holds(point: Point, x: F64, y: F64) -> Bool {
   F64(point.x) <= x < F64(point.x + 1) and F64(point.y) <= y < F64(point.y + 1)
 }
 
+// Returns the cell that a point wraps to, or none if it's beyond an edge that doesn't wrap.
+pub fn cell_under(grid: Grid, point: Point) -> Cell? {
+  spec unmirrored = Grid { ..grid, mirror_x: false, mirror_y: false }
+  claim every cell: Cell { (result == cell) == lands_on(unmirrored, point, cell) }
+
+  x = if grid.wrap_x { point.x.floor_mod(grid.width) } else { point.x }
+  y = if grid.wrap_y { point.y.floor_mod(grid.height) } else { point.y }
+  if 0 <= x < grid.width and 0 <= y < grid.height { Cell { x, y } } else { none }
+}
+
 // Returns the cells that some points land on, with their mirror images.
 pub fn cells_under(grid: Grid, points: [Point]) -> Set<Cell> {
   claim every cell: Cell {
@@ -65,10 +75,7 @@ pub fn cells_under(grid: Grid, points: [Point]) -> Set<Cell> {
       cells.has(cell) == any earlier in points[..done] { lands_on(grid, earlier, cell) }
     }
 
-    x = if grid.wrap_x { point.x.floor_mod(grid.width) } else { point.x }
-    y = if grid.wrap_y { point.y.floor_mod(grid.height) } else { point.y }
-    if not (0 <= x < grid.width and 0 <= y < grid.height) { continue }
-
+    Cell { x, y } = cell_under(grid, point) else continue
     mirrored_x = if grid.mirror_x { grid.width - 1 - x } else { x }
     mirrored_y = if grid.mirror_y { grid.height - 1 - y } else { y }
     cells.add(Cell { x, y })
