@@ -1,12 +1,15 @@
 // Turns pointer movement into tidy cells on a coarse grid.
 //
-// Make a Stroke when the pointer goes down, add each sample to it, and finish it when the pointer
-// comes up. The caller keeps the picture, and its cells may hold values of any type.
+// Make a Stroke or a Fill when the pointer goes down, add each sample to it, and finish it when the
+// pointer comes up. The caller keeps the picture, and its cells may hold values of any type.
 
 pub module
 
+part drawing/fill
+
+import ./drawing/area { Spread, area_of }
 import ./drawing/ellipse
-import ./drawing/grid as grids { are_images, holds, is_in_reach, lands_on, point_at }
+import ./drawing/grid as grids { are_images, cell_under, holds, is_in_reach, lands_on, point_at }
 import ./drawing/lines
 import ./drawing/overlay as overlays { Overlay, remembers, repaints }
 import ./drawing/point { Point, is_in_box }
@@ -34,8 +37,8 @@ pub type Tool = pencil | line | ellipse
 pub data Sample {
   x: F64,
   y: F64,
-  shift: Bool = false,  // Snaps a line to steps of one length, and an ellipse to a circle.
-  alt: Bool = false,    // Draws an ellipse from its center, and not from a corner of its box.
+  shift: Bool = false,  // Evens a line's steps, makes an ellipse a circle, and fills every match.
+  alt: Bool = false,    // Draws an ellipse from its center, and spreads a fill through corners.
 }
 
 // A sample wasn't a number, or was further outside the grid than the grid's margin allows.

@@ -1,8 +1,17 @@
 // A picture of characters, which paints each preview straight into itself, as an editor might.
 
-import pixeltools { Cell, Grid, Paint, Sample, Stroke, Tool }
+import pixeltools { Cell, Fill, Grid, Paint, Sample, Stroke, Tool }
 
 pub data Sheet { grid: Grid, cells: Map<Cell, Char> = Map() }
+
+pub fn Sheet.of(grid: Grid, picture: Str) -> Sheet {
+  var sheet = Sheet { grid }
+  for y, row in picture.lines() {
+    for x, value in row.char_list() { sheet.cells[Cell { x, y }] = value }
+  }
+
+  sheet
+}
 
 pub fn Sheet.get(self, cell: Cell) -> Char { @cells.get(cell) else '.' }
 
@@ -18,6 +27,13 @@ pub fn Sheet.drag(edit self, tool: Tool, ink: Char, samples: [Sample]) -> Stroke
   }
 
   stroke
+}
+
+// Gives a fill a sample, with values that match when they're equal, and returns what was painted.
+pub fn Sheet.pour(edit self, edit fill: Fill<Char>, sample: Sample) -> List<Paint<Char>> {
+  paints = fill.add(sample, cell => @get(cell), (value, seed) => value == seed)
+  @paint(paints)
+  paints
 }
 
 pub fn Sheet.picture(self) -> Text {
