@@ -32,3 +32,5 @@ says drawing/overlay.stet 'private-field.*Cover' \
   'fn added(edit overlay: Overlay<Int>) { overlay.cover.cells.add(Cell { x: -1, y: 0 }) }'
 says pixeltools.stet 'private-field.*Cover' \
   'fn added(edit stroke: Stroke<Int>, grid: Grid) { stroke.overlay.cover.grid = grid }'
+says drawing/fill.stet 'private-field.*Cover' \
+  'fn added(edit fill: Fill<Int>) { fill.overlay.cover.cells.swap_remove(Cell { x: 0, y: 0 }) }'

@@ -10,7 +10,8 @@ cd "$program"
 stet new . tool empty
 stet add "$package" local/pixeltools
 
-# Prints a whole stroke, given a cell type, an ink and a `value_at`.
+# Prints a whole stroke and a whole fill, given a cell type, an ink, a `value_at` and perhaps
+# a `matches`.
 strokes=0
 stroke() {
   strokes=$((strokes + 1))
@@ -18,16 +19,31 @@ stroke() {
   echo "  var $name = Stroke<$1>.new(grid, :pencil, $2)"
   echo "  _ = $name.add(Sample { x: 0.5, y: 0.5 }, $3)"
   echo "  Console.print(\"{$name.preview().size} {$name.cancel().size} {$name.finish().size}\")"
+  name=fill$strokes
+  echo "  var $name = Fill<$1>.new(grid, $2)"
+  echo "  _ = $name.add(Sample { x: 0.5, y: 0.5 }, $3, ${4:-(a, b) => a == b})"
+  echo "  Console.print(\"{$name.preview().size} {$name.cancel().size} {$name.finish().size}\")"
 }
 
 {
   cat <<'END'
-import local/pixeltools { Cell, Grid, Sample, Stroke }
+import local/pixeltools { Cell, Fill, Grid, OutOfReach, Sample, Stroke, Tool }
 
 data Thread { name: Text, weight: F64 }
 type Tile = floor | wall(Int)
 
+// This can't be compared.
+type Queue { jobs: Heap<Int> = Heap() }
+
+// Programs list the tools and a stroke's failures, so neither list may grow.
+fn tap(tool: Tool) -> Text fails OutOfReach {
+  var stroke = Stroke<Int>.new(Grid { width: 1, height: 1 }, tool, 1)
+  _ = stroke.add(Sample { x: 0.5, y: 0.5 }, _ => 0)
+  match tool { :pencil => "pencil"; :line => "line"; :ellipse => "ellipse" }
+}
+
 fn main() {
+  Console.print(tap(:line))
   grid = Grid { width: 8, height: 3, mirror_x: true }
   pixels = List.filled(3, List.filled(8, u32(0)))
   var cache = Map<Cell, Int>()
@@ -42,7 +58,8 @@ END
   stroke 'Thread' 'Thread { name: "red", weight: 1.0 }' '_ => Thread { name: "", weight: 0.0 }'
   stroke 'Tile' ':wall(2)' '_ => :floor'
   stroke 'Int' '1' 'cell => cache.get_or_insert(cell, 3)'
-  stroke 'Int' '1' '_ => Random.below(5)'
+  stroke 'Int' '1' '_ => Random.below(5)' '(_, _) => Random.below(2) == 0'
+  stroke 'Queue' 'Queue {}' '_ => Queue {}' '(a, b) => a.jobs.size == b.jobs.size'
   echo '}'
 } > src/main.stet
 
@@ -50,7 +67,7 @@ stet prove --thorough -v > verdicts.txt 2>&1 || { cat verdicts.txt; exit 1; }
 
 # Passing for these types is luck, unless the program had nothing to prove about the modules that
 # are generic over them.
-if grep -E '^deps/local.pixeltools/(pixeltools|drawing/overlay)\.stet:' verdicts.txt; then
+if grep -E '^deps/local.pixeltools/(pixeltools|drawing/(overlay|fill|area))\.stet:' verdicts.txt; then
   echo "An importer has to prove those claims again for each cell type."
   exit 1
 fi

@@ -1,7 +1,7 @@
 // The proofs cover calls that return. These show that calls do, on long strokes and huge grids.
 
-import pixeltools { Cell, Grid, Sample, Stroke, Tool }
-import ./sheet { over }
+import pixeltools { Cell, Fill, Grid, Sample, Stroke, Tool, TooLarge }
+import ./sheet { Sheet, over }
 
 const largest = 1 << 28
 
@@ -32,4 +32,55 @@ test "each tool can be dragged right across the default margin" {
   grid = Grid { width: 4, height: 3, wrap_x: true, wrap_y: true }
   end = Sample { ..over(65_539, 40_000), shift: true, alt: true }
   expect covered(grid, each(Tool.all), [over(-65_536, -65_536), end]).size == 12
+}
+
+fn is_equal(value: Char, seed: Char) -> Bool { value == seed }
+
+test "a fill on the largest grid reads only its area and the cells around it, up to the limit" {
+  set_time_limit(120s)
+  grid = Grid { width: largest, height: largest }
+  sheet = Sheet.of(grid, ".#####.\n#.....#\n#.....#\n#.....#\n.#####.")
+  var fill = Fill<Char>.new(grid, 'o'), reads = 0
+  _ = fill.add(over(3, 2), cell => {
+    reads += 1
+    sheet.get(cell)
+  }, is_equal)
+
+  expect fill.preview().size == 15 and reads < 7 * 15
+
+  reads = 0
+  expect fill.add(over(100, 100), cell => {
+    reads += 1
+    sheet.get(cell)
+  }, is_equal) fails TooLarge { limit: 1_048_576 }
+
+  expect reads < 1_048_576 + 100
+
+  everywhere = Sample { ..over(3, 2), shift: true }
+  expect fill.add(everywhere, _ => panic("read"), is_equal) fails TooLarge { .. }
+  expect fill.finish().size == 15
+}
+
+test "a fill spreads around the corners of the largest grid" {
+  grid = Grid { width: largest, height: largest, wrap_x: true, wrap_y: true, margin: largest }
+  ends = [0, largest - 1]
+  var fill = Fill<Char>.new(grid, 'o')
+  sample = over(each(-largest, 2 * largest - 1), -1)
+  _ = fill.add(
+    sample,
+    cell => if ends.has(cell.x) and ends.has(cell.y) { '#' } else { '.' },
+    is_equal,
+  )
+  expect Set.of(fill.preview()) == Set.of(ends.flat_map(x => ends.map(y => Cell { x, y })))
+}
+
+test "a tap covers a blank grid of 1,024 by 1,024, but not one cell more" {
+  set_time_limit(120s)
+  tap = Sample { ..over(500, 500), shift: each(false, true) }
+  var fill = Fill<Char>.new(Grid { width: 1024, height: 1024 }, 'o')
+  expect fill.add(tap, _ => '.', is_equal).size == 1_048_576
+  expect fill.finish().size == 1_048_576
+
+  var longer = Fill<Char>.new(Grid { width: 1_048_577, height: 1, wrap_y: true }, 'o')
+  expect longer.add(tap, _ => '.', is_equal) fails TooLarge { .. }
 }

@@ -1,0 +1,22 @@
+// Runs the most that the default limit allows through a built program: an area of 1,048,576 cells
+// on the largest grid, with three mirror images, which the next sample takes back.
+
+import pixeltools { Cell, Fill, Grid, Sample }
+
+// The top left of the grid has two squares of 1,024 by 1,024, side by side.
+fn value_at(cell: Cell) -> Int {
+  if cell.y < 1024 { cell.x / 1024 } else { -1 }
+}
+
+fn main() -> u8 {
+  grid = Grid { width: 1 << 28, height: 1 << 28, mirror_x: true, mirror_y: true }
+  var fill = Fill<Int>.new(grid, 9)
+  first = fill.add(Sample { x: 0.5, y: 0.5, alt: true }, value_at, (a, b) => a == b).size
+  second = fill.add(Sample { x: 1024.5, y: 0.5 }, value_at, (a, b) => a == b).size
+  changes = fill.finish()
+  Console.print("{first} and {second} paints, and {changes.size} changes")
+
+  is_right = (first, second, changes.size) == (4 << 20, 8 << 20, 4 << 20)
+    and changes.all(change => change.before == value_at(change.cell))
+  if is_right { 0 } else { 1 }
+}
