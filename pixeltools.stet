@@ -7,9 +7,11 @@ pub module
 
 part drawing/fill
 
-import ./drawing/area { Spread, area_of }
+import ./drawing/area { Spread, area_of, is_area, is_too_large, is_within }
 import ./drawing/ellipse
-import ./drawing/grid as grids { are_images, cell_under, holds, is_in_reach, lands_on, point_at }
+import ./drawing/grid as grids {
+  are_images, cell_under, holds, is_in_reach, is_on, lands_on, point_at,
+}
 import ./drawing/lines
 import ./drawing/overlay as overlays { Overlay, remembers, repaints }
 import ./drawing/point { Point, is_in_box }

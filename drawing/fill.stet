@@ -17,10 +17,26 @@ pub type Fill<T: Owned + Copy> {
   area: Set<Cell> = Set(),              // The latest area, without its mirror images.
   keys: (Bool, Bool) = (false, false),  // Whether Shift and Alt were down when it was found.
 }
+  // As with Stroke, a plain claim would have to be proved again by each importer.
+  claim every pub method {
+    if (old self).is_valid() { @is_valid() }
+  }
+
+// Whether a fill covers just its area and that area's mirror images. Every fill does, since it
+// starts that way and its methods keep it so.
+spec fn Fill.is_valid(self) -> Bool {
+  every cell: Cell {
+    not @overlay.is_settled(cell)
+      and @overlay.covers(cell) == any inside in @area { is_or_mirrors(@grid(), cell, inside) }
+  }
+}
 
 // Begins a fill that will put `ink` in cells. It covers nothing until it has a sample. `limit` is
 // the most cells that an area may have before mirroring, and that Shift may search.
 pub fn Fill.new(grid: Grid, take ink: T, limit: Size = 1_048_576) -> Fill<T> {
+  claim result.area.is_empty() and result.is_valid() and identical(result.overlay.ink, old ink)
+  claim result.grid() == grid and result.limit == limit
+
   Fill { overlay: Overlay.new(grid, ink), limit }
 }
 
@@ -38,6 +54,42 @@ pub fn Fill.add(
   value_at: fn(Cell) -> T,
   matches: fn(value: T, seed: T) -> Bool,
 ) -> List<Paint<T>> fails OutOfReach | TooLarge {
+  claim (fails OutOfReach) == not is_in_reach(@grid(), sample.x, sample.y)
+  claim if fails { identical(self, old self) }
+  claim if succeeds { moves_on(old @overlay, @overlay, result) }
+  claim remembers(old @overlay, @overlay, value_at)
+  claim @limit == old @limit
+  claim if succeeds { @keys == (sample.shift, sample.alt) }
+
+  // With no seed, a fill covers nothing.
+  spec pointer = point_at((old self).grid(), sample.x, sample.y)
+  claim if pointer is some(latest) and cell_under(@grid(), latest) is none {
+    succeeds and @area.is_empty()
+  }
+
+  // It stays as it is, or else takes the seed's area in the picture as it was before.
+  claim if pointer is some(latest) and cell_under(@grid(), latest) is some(seed) {
+    if (old @area).has(seed) and old @keys == (sample.shift, sample.alt) {
+      succeeds and identical(self, old self)
+    } else if succeeds {
+      is_area(
+        @area,
+        @grid(),
+        seed,
+        spread_of(sample),
+        cell => (old self).is_match(cell, seed, value_at, matches),
+      ) and is_within(@limit, @area, @grid(), spread_of(sample))
+    } else {
+      is_too_large(
+        @limit,
+        @grid(),
+        seed,
+        spread_of(sample),
+        cell => (old self).is_match(cell, seed, value_at, matches),
+      )
+    }
+  }
+
   point = point_at(@grid(), sample.x, sample.y)
     else fail OutOfReach { x: sample.x, y: sample.y, margin: @grid().margin }
 
@@ -50,10 +102,25 @@ pub fn Fill.add(
   }
 
   @keys = keys
-  @overlay.update([], @area.map(cell => Point { x: cell.x, y: cell.y }), value_at)
+  prove every cell in @area { is_on(@grid(), cell) }
+  @overlay.update([], points_of(@area), value_at)
+}
+
+fn points_of(area: Set<Cell>) -> List<Point> {
+  claim every grid: Grid, cell: Cell {
+    if every inside in area { is_on(grid, inside) } {
+      (any point in result { lands_on(grid, point, cell) })
+        == any inside in area { is_or_mirrors(grid, cell, inside) }
+    }
+  }
+
+  area.map(cell => Point { x: cell.x, y: cell.y })
 }
 
 fn spread_of(keys: Sample) -> Spread {
+  claim (result is :everywhere) == keys.shift
+  claim (result is :edges) == not (keys.shift or keys.alt)
+
   if keys.shift { :everywhere } else if keys.alt { :corners } else { :edges }
 }
 
@@ -76,10 +143,58 @@ fn Fill.area_at(
 }
 
 // Returns every cell that the fill covers so far, each once.
-pub fn Fill.preview(self) -> List<Cell> { @overlay.cover.cells.keys() }
+pub fn Fill.preview(self) -> List<Cell> {
+  claim every cell: Cell { result.has(cell) == @overlay.covers(cell) }
+  claim result.all_distinct(cell => cell)
+
+  // The preview is inside the grid, and is exactly symmetric.
+  claim every cell in result { 0 <= cell.x < @grid().width and 0 <= cell.y < @grid().height }
+  claim every cell: Cell, image: Cell {
+    if are_images(@grid(), cell, image) { result.has(cell) == result.has(image) }
+  }
+
+  // It's just the area and its mirror images.
+  claim if @is_valid() {
+    every cell: Cell {
+      result.has(cell) == any inside in @area { is_or_mirrors(@grid(), cell, inside) }
+    }
+  }
+
+  @overlay.cover.cells.keys()
+}
 
 // Ends the fill, and returns one change for each cell of its preview.
-pub fn Fill.finish(take self) -> List<Change<T>> { @overlay.changes() }
+pub fn Fill.finish(take self) -> List<Change<T>> {
+  claim result.map(change => change.cell) == (old self).preview()
+  claim result.all_distinct(change => change.cell)
+  claim every change in result {
+    identical(some(change.before), (old @overlay).earlier(change.cell))
+      and identical(change.after, old @overlay.ink)
+  }
+
+  @overlay.changes()
+}
 
 // Abandons the fill, and returns the paints that erase its preview.
-pub fn Fill.cancel(take self) -> List<Paint<T>> { @overlay.erasure() }
+pub fn Fill.cancel(take self) -> List<Paint<T>> {
+  claim repaints(result, old @overlay, Set())
+
+  @overlay.erasure()
+}
+
+// Whether a cell matched the seed before the fill began.
+spec fn Fill.is_match(
+  self,
+  cell: Cell,
+  seed: Cell,
+  value_at: fn(Cell) -> T,
+  matches: fn(T, T) -> Bool,
+) -> Bool {
+  matches(@overlay.earlier(cell) else value_at(cell), @overlay.earlier(seed) else value_at(seed))
+}
+
+// Whether a cell is another, or its image in one or both of a grid's mirrors.
+spec fn is_or_mirrors(grid: Grid, cell: Cell, other: Cell) -> Bool {
+  (cell.x == other.x or (grid.mirror_x and cell.x + other.x == grid.width - 1))
+    and (cell.y == other.y or (grid.mirror_y and cell.y + other.y == grid.height - 1))
+}
