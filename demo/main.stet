@@ -1,7 +1,7 @@
-// Draws three small cross-stitch charts from made-up pointer movement, and prints them.
+// Draws four small cross-stitch charts from made-up pointer movement, and prints them.
 
 import math { tau }
-import pixeltools { Cell, Change, Grid, Paint, Sample, Stroke, Tool }
+import pixeltools { Cell, Change, Fill, Grid, Paint, Sample, Stroke, Tool }
 
 // The package doesn't look at cell values, so they can be of any type.
 table Thread | symbol: Str {
@@ -27,6 +27,17 @@ fn Chart.drag(edit self, tool: Tool, thread: Thread, samples: [Sample]) {
   }
 
   @history.push(stroke.finish())
+}
+
+// A fill is used in the same way, and also asks which threads match.
+fn Chart.fill(edit self, thread: Thread, samples: [Sample]) {
+  var fill = Fill<Thread>.new(@grid, thread)
+  for sample in samples {
+    paints = fill.add(sample, cell => @stitches[@index(cell)], (value, seed) => value == seed)
+    for paint in paints { @stitches[@index(paint.cell)] = paint.value }
+  }
+
+  @history.push(fill.finish())
 }
 
 fn Chart.undo(edit self) {
@@ -79,8 +90,21 @@ fn wave() -> Chart {
   chart
 }
 
+fn rings() -> Chart {
+  var chart = Chart.new(Grid { width: 19, height: 7 })
+  for left in [0.5, 12.5] {
+    chart.drag(:ellipse, :black, [at(left, 0.5), at(left + 6.0, 6.5)])
+  }
+
+  // The pointer goes down between the rings, and then slides into the first.
+  chart.fill(:red, [at(9.5, 3.5), at(3.5, 3.5)])
+  chart.fill(:red, [Sample { x: 15.5, y: 0.5, alt: true }])
+  chart
+}
+
 fn main() {
   face().print("A circle, one eye and half a smile, in a mirror:")
   gem().print("\nOne snapped line and an ellipse, in two mirrors:")
   wave().print("\nA freehand wave that runs off the right and comes back at the left:")
+  rings().print("\nOne ring filled in, and the other's outline recolored with Alt:")
 }
