@@ -1,5 +1,5 @@
 # pixeltools
-A Stet package that turns pointer movement into tidy cells on a coarse grid, for icon editors, cross-stitch charts and tile maps. It has a pencil that takes back doubled corners and trembles, lines with even steps and balanced ellipses, with optional mirroring and wraparound. You keep the picture, and its cells can hold any type that can be copied.
+A Stet package that turns pointer movement into tidy cells on a coarse grid, for icon editors, cross-stitch charts and tile maps. It has a pencil that takes back doubled corners and trembles, lines with even steps, balanced ellipses and a fill, with optional mirroring and wraparound. You keep the picture, and its cells can hold any type that can be copied.
 
 ## Using it
 Add it to your project with `stet add PATH/TO/THIS/FOLDER local/pixeltools`. Then make a `Stroke` when the pointer goes down, `add` each sample, and `finish` it when the pointer comes up.
@@ -28,7 +28,7 @@ fn main() {
 ..#..#..
 8 cells changed
 ```
-[demo/main.stet](demo/main.stet) is a longer example, with all three tools and undo. Build it with `stet build demo/main.stet -o tmp/demo`, and run `tmp/demo`.
+[demo/main.stet](demo/main.stet) is a longer example, with all three tools, the fill and undo. Build it with `stet build demo/main.stet -o tmp/demo`, and run `tmp/demo`.
 
 | Call | What it does |
 |-|-|
@@ -57,6 +57,48 @@ A `Sample { x, y, shift, alt }` is measured in cells, so divide screen positions
 
 `add` fails with `OutOfReach` for a sample that's beyond the margin or isn't a number. The stroke is unchanged, and can go on.
 
+## Filling an area
+A `Fill` is used like a `Stroke`, and has the same `preview`, `finish` and `cancel`. Its `add` also takes a function that says whether a cell's value matches the seed's.
+
+```stet
+import local/pixeltools { Fill, Grid, Sample }
+
+fn main() {
+  var picture = [".#####.", "#.....#", "#.....#", ".#####."].map(row => row.char_list())
+  var fill = Fill<Char>.new(Grid { width: 7, height: 4 }, 'o')
+
+  tap = Sample { x: 3.5, y: 1.5 }
+  paints = fill.add(tap, cell => picture[cell.y][cell.x], (value, seed) => value == seed)
+  for paint in paints { picture[paint.cell.y][paint.cell.x] = paint.value }
+
+  changes = fill.finish()
+  for row in picture { Console.print(row.map(c => "{c}").join("")) }
+  Console.print("{changes.size} cells changed")
+}
+```
+```text
+.#####.
+#ooooo#
+#ooooo#
+.#####.
+10 cells changed
+```
+The *seed* is the cell under the pointer, after wrapping. Beyond an edge that doesn't wrap there's none, and the fill covers nothing.
+
+| Keys | The area is the seed, and |
+|-|-|
+| None | The matching cells that it reaches through shared edges, across the grid's edges where they wrap |
+| `alt` | Those that it reaches through corners too, such as a whole outline |
+| `shift`, with or without `alt` | Every matching cell of the grid |
+
+- A cell is always compared with the seed, so a tolerance doesn't creep along a gradient. Both values are from your picture as it was before the fill, whether or not you apply the paints.
+- The area is found without the mirrors. Its images are then covered too, whatever they hold.
+- Each sample's area replaces the last. But while the seed stays in the area (not counting its images) and the keys are the same, nothing changes and your picture isn't read.
+
+`Fill<T>.new(grid, ink, limit)` takes a limit, which is 1,048,576 cells if you leave it out. `add` fails with `TooLarge` if the area has more cells than that before mirroring, or if Shift would have to search a grid that has. It fails with `OutOfReach` as a stroke does. Either way the fill is unchanged, and can go on.
+
+Without Shift, time and memory go with the area, and not the grid. An area at the default limit takes about 0.4 s and 200 MB, and about four times that with both mirrors. A refusal isn't remembered, so each sample in an area that's too large searches up to the limit again.
+
 ## How the pencil tidies a stroke
 It follows the pointer cell by cell, including the cells that join distant samples.
 - A step into a touching cell, straight or diagonal, and then straight back is a *tremble*. At once, the stroke is as it was before that step. The stray cell gets its earlier value, and a corner that it displaced comes back.
@@ -71,7 +113,7 @@ These hold for every grid, and for strokes of any length.
 
 **Samples**
 - A sample is in the cell that holds its position, and a cell has its left and top edges.
-- A sample is refused only if it's beyond the margin or isn't a number, and always then. A refused sample changes nothing.
+- A sample is refused as out of reach only if it's beyond the margin or isn't a number, and always then. That's the only way that a `Stroke` refuses one. A refused sample changes nothing.
 
 **The pencil**
 - From each sample to the next, the pointer's *walk* goes cell by cell, within half a cell of the straight line. Where that passes exactly between two cells, the walk takes the lower or the right one, so it has the same cells in both directions.
@@ -91,12 +133,18 @@ These hold for every grid, and for strokes of any length.
 - It's closed: before clipping and wrapping, a flood fill that crosses only the edges of cells can't get from outside the box to its middle.
 - It's round: it has only outermost cells of the filled ellipse. That's the cells whose middles are in the true one, with the box's middle rows and columns.
 
-**Every tool**
+**Fills**
+- The area is just what the table above says, for the picture as it was before the fill. Without Shift, each of its cells is connected to the seed through matching cells, and no matching neighbor is left out.
+- With no key down, it never gets out of a closed outline of cells that don't match, even one with diagonal steps.
+- The preview is exactly the area and its mirror images. A sample with no seed covers nothing, and one in the area with the same keys changes nothing.
+- Any other sample that's in reach is refused if its area, or with Shift the grid, has more cells than the limit, and only then.
+
+**Every tool, and the fill**
 - The preview is inside the grid, has each cell once, and is exactly symmetric in each mirror, for odd and even sizes. That holds whatever code makes or changes a stroke, since only [drawing/cover.stet](drawing/cover.stet) can change its cells, and all code there has to prove it.
 - Each `add` paints ink on the cells that it gains, and the earlier value on those that it takes back. It paints each once, and nothing else. `cancel` restores each covered cell once.
 - A finished change has just the cells of the preview, each once, with its earlier value and the ink.
 
-The proofs cover calls that return. They were checked with Int and the demo's threads as the cell type, and take it that `value_at` only reads. Your program doesn't have to prove them again for its own cell type. A cell's earlier value is what `value_at` gave when the cell became covered.
+The proofs cover calls that return. They were checked with Int and the demo's threads as the cell type, and take it that `value_at` and `matches` only read. Your program doesn't have to prove them again for its own cell type. A cell's earlier value is what `value_at` gave when the cell became covered.
 
 ## What's only tested
 - How ties are broken: where two snapped ends are equally near, and which side a circle takes when it's dragged along one row or column.
@@ -104,8 +152,9 @@ The proofs cover calls that return. They were checked with Int and the demo's th
 - Which of a line's steps are the longer ones, within the limits above.
 - That an ellipse has no doubled cells except at the tips of a thin one, and that turning its box on its side turns it. Both are tried on boxes of up to 40 cells each way.
 - That `value_at` is only asked about cells of the grid, and that a picture which gets each paint ends up the same as one that gets the finished change.
-- That a program which imports the package passes `stet prove`, with ten cell types.
-- What an `OutOfReach` holds and says.
-- That calls return, on strokes across the default margin, and on short ones in the far corners of the largest grid. No test draws right across that grid, which would take some 40 GB.
+- That a fill reads nothing while the pointer stays in its area, and otherwise, without Shift, only the area and the cells around it, stopping at the limit.
+- That a program which imports the package passes `stet prove`, with eleven cell types.
+- What an `OutOfReach` or a `TooLarge` holds and says, and the default limit.
+- That calls return, on strokes across the default margin, on short ones in the far corners of the largest grid, and on fills up to the default limit. No test draws right across that grid, which would take some 40 GB.
 
 Indexes and arithmetic are checked at run time where they aren't proved, so an overflow would panic, and never draw a wrong cell.
