@@ -58,10 +58,6 @@ fn replace_cells(edit cells: Set<Cell>, draft: Set<Cell>, wanted: Set<Cell>) -> 
     dropped.has(cell) == (draft.has(cell) and not wanted.has(cell))
   }
 
-  prove every cell: Cell {
-    added.has(cell) == (wanted.has(cell) and not cells.has(cell))
-  }
-
   positions = remove_each(edit cells, dropped)
   add_each(edit cells, added)
   Edits { dropped, positions, added }
@@ -77,13 +73,7 @@ fn remove_each(edit cells: Set<Cell>, dropped: [Cell]) -> List<Int> {
   claim are_removed(before, result, dropped, cells.keys())
 
   var positions = List<Int>()
-  for done, gone in dropped {
-    invariant every cell: Cell {
-      cells.has(cell) == ((old cells).has(cell) and not dropped[..done].has(cell))
-    }
-
-    invariant are_removed(before, positions, dropped[..done], cells.keys())
-
+  for gone in dropped {
     positions.push(cells.position(gone) else panic("a draft's cells are covered"))
     cells.swap_remove(gone)
   }

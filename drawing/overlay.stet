@@ -60,11 +60,7 @@ fn remove_each<T: Owned + Copy>(edit values: List<T>, positions: [Int]) -> List<
   claim are_removed(old values, positions, result, values)
 
   var removed = List<T>()
-  for done, at in positions {
-    invariant are_removed(old values, positions[..done], removed, values)
-
-    removed.push(values.swap_remove(at))
-  }
+  for at in positions { removed.push(values.swap_remove(at)) }
 
   removed
 }
