@@ -21,7 +21,6 @@
 - A corner is a turn in the pencil's own path. Where a stroke crosses or retraces itself, or meets its mirror image or its wrapped self, cells can still form an L, and they're all kept.
 - The pencil removes every such corner, even one that was meant, such as a rectangle's. Two lines make a sharp one.
 - Trembles and retracing go by the cells that the pointer was in, before corners are removed, and before clipping, wrapping and mirroring. Another sample in the same cell isn't a step.
-- A tremble to one side and then one backward leave a dent. Through (0,0), (2,0), (2,1), (2,0), (1,0), (2,0), (4,0), the line keeps (2,1).
 - The pencil doesn't allow for shake within a cell, so a slow, shaky stroke can leave an L where cells meet.
 - A fast return that stops partway can lose the far cell. (0,0), (4,3), (2,1) goes out through (2,2) and comes back through (2,1), so (4,3) goes as a tremble.
 - At a stroke's start there's nothing to retrace, so one step out and back is always a tremble.
@@ -34,6 +33,4 @@
 - A circle is as wide as the longer side of the drag. If that's along one row, the circle lies below it, and if it's along one column, to its right. An ellipse from the center always has odd sizes, since its center is a cell.
 - Changes come in no particular order, and a cell that already had the ink's value is one too.
 - A stroke or a fill can still be used after `finish` or `cancel`. Those calls then get a copy, and it goes on as if its preview were still painted.
-- A fill's area is the seed, which is the cell under the pointer after wrapping, and the cells that it reaches through edges, wrapped ones included. Each has to match the seed, in the picture as it was before the stroke. Alt also spreads through corners, and Shift takes every matching cell.
-- A fill's sample replaces the last area, unless its seed is in that area and its keys are the same. One that has no seed covers nothing, and is never too large, even with Shift.
-- A fill's sample is too large if its area before mirroring, or with Shift the grid, has more cells than the limit. That's 1,048,576 unless the caller sets it. A limit of 0 refuses every seed.
+- A fill's sample that has no seed takes back the last area, and is never too large, even with Shift. A limit of 0 refuses every seed.
