@@ -1,13 +1,13 @@
 # Notes
 
 ## Open questions about the spec
-- **Is pressing Alt a change of keys while Shift is down?** Here it is, so a fill finds its area again from the cell under the pointer. That only shows with a tolerance: on 10, 11, 12, a fill that began on 10 and has moved to 11 then gains 12. The alternative is to ignore Alt there too.
+- **Should two inks be mirrored, where a mirror runs across an even size?** There a cell's x + y is even just when its image's is odd, so the checkerboard that was asked for can't be symmetric. Rule 4 wins: the right or bottom half takes the inks of the left or top one, and like inks meet at the axis. A mirrored row of 6 is `abaaba`. The alternative is `ababab`, with rule 4 and SPEC.md narrowed to which cells are covered.
 
 ## Rules that must always hold
 1. My freehand stroke has no gaps, however fast I move, and even after corners are removed. It always ends under the pointer.
 2. My freehand stroke never turns through an L-shaped corner.
 3. A cell that's taken back gets its earlier value again, and no other part of my stroke is lost with it.
-4. A mirrored drawing is exactly symmetric, on odd and even grids, and nothing lands outside the grid. No way of making or changing a stroke escapes this, the fill's included.
+4. A mirrored drawing is exactly symmetric, inks and all, on odd and even grids, and nothing lands outside the grid. No way of making or changing a stroke escapes this, the fill's included.
 5. The finished change is what the preview showed, and has each cell at most once.
 6. A line's steps differ by at most one cell, and a snapped line's are all the same.
 7. An ellipse is closed, fills its box, and looks the same from each side.
@@ -16,6 +16,8 @@
 10. My choice of cell type never stops my program's release.
 11. A fill covers exactly its area and that area's mirror images. It leaves no hole, and with no key down the area never leaks through a closed outline, even at a diagonal step.
 12. A fill's finished change is what its preview showed, with each cell once and its earlier value. Canceling gives me my picture back.
+13. On one grid, with the same two inks, a cell gets the same ink whatever the tool, wherever my stroke began and whichever way it went. So separate strokes always line up.
+14. A second ink never changes which cells are covered, and each cell finishes with the ink that its preview showed.
 
 ## Other rules that a user would notice
 - A corner is a turn in the pencil's own path. Where a stroke crosses or retraces itself, or meets its mirror image or its wrapped self, cells can still form an L, and they're all kept.
@@ -34,3 +36,6 @@
 - Changes come in no particular order, and a cell that already had the ink's value is one too.
 - A stroke or a fill can still be used after `finish` or `cancel`. Those calls then get a copy, and it goes on as if its preview were still painted.
 - A fill's sample that has no seed takes back the last area, and is never too large, even with Shift. A limit of 0 refuses every seed.
+- Pressing or releasing Alt is a change of keys even while Shift is down, so a fill finds its area again from the cell under the pointer. That only shows with a tolerance: on 10, 11, 12, a fill that began on 10 and has moved to 11 then gains 12.
+- With two inks, a cell gets the first if its x + y is even, and the second if that's odd, by its own place on the grid after wrapping. Past a mirror's axis, it gets its image's ink.
+- A grid's mirrors are part of the grid. On an even size, shading that's drawn with a mirror on doesn't line up, past the axis, with shading that's drawn with it off.

@@ -105,7 +105,6 @@ test "a tolerance is measured from the seed, which stays while the pointer is in
   expect fill.preview().map(cell => cell.x).sorted() == [1, 2, 3]
 }
 
-// NOTES.md asks the owner about this one.
 test "Alt is a change of keys even while Shift is down" {
   var fill = Fill<Int>.new(row, 99)
   expect on_ramp(edit fill, with_shift(0, 0)) == [(0, 99), (1, 99)]
