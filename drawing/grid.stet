@@ -87,6 +87,18 @@ pub fn cells_under(grid: Grid, points: [Point]) -> Set<Cell> {
   cells
 }
 
+// Whether a cell gets the first of a checkerboard's two inks, as it does if its x + y is even. A
+// cell past a mirror's axis goes by its image, or a drawing of an even size couldn't be symmetric.
+pub fn gets_first_ink(grid: Grid, cell: Cell) -> Bool {
+  is_even_before_mirror(cell.x, grid.width, grid.mirror_x)
+    == is_even_before_mirror(cell.y, grid.height, grid.mirror_y)
+}
+
+fn is_even_before_mirror(index: Int, size: Side, mirrors: Bool) -> Bool {
+  home = if mirrors and index >= size / 2 { size - 1 - index } else { index }
+  home % 2 == 0
+}
+
 pub spec fn is_on(grid: Grid, cell: Cell) -> Bool {
   0 <= cell.x < grid.width and 0 <= cell.y < grid.height
 }

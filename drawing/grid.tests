@@ -34,3 +34,31 @@ test "a cell has its left and top edges, and reach ends at the margin's" {
 }
 
 expect point_at(Grid { width: 4, height: 3 }, -0.0, -1e-300) == at(0, -1)
+
+// Shows the first ink as a, and the second as b, with a space between rows.
+fn board(grid: Grid) -> Text {
+  rows = List.filled_by(grid.height, y => {
+    List.filled_by(grid.width, x => if gets_first_ink(grid, Cell { x, y }) { "a" } else { "b" })
+  })
+
+  rows.map(row => row.join("")).join(" ")
+}
+
+test board {
+  Grid { width: 4, height: 2 }                                 => "abab baba"
+  Grid { width: 3, height: 3, wrap_x: true, wrap_y: true }     => "aba bab aba"
+  Grid { width: 1, height: 1, mirror_x: true, mirror_y: true } => "a"
+  Grid { width: 5, height: 3, mirror_x: true, mirror_y: true } => "ababa babab ababa"
+  Grid { width: 4, height: 3, mirror_y: true }                 => "abab baba abab"
+  Grid { width: 2, height: 1, mirror_x: true }                 => "aa"
+  Grid { width: 6, height: 2, mirror_x: true }                 => "abaaba babbab"
+  Grid { width: 2, height: 4, mirror_y: true }                 => "ab ba ba ab"
+  Grid { width: 4, height: 4, mirror_x: true, mirror_y: true } => "abba baab baab abba"
+}
+
+test "asking about a cell far off the grid doesn't overflow" {
+  grid = Grid { width: 5, height: 3, mirror_x: each(false, true), mirror_y: each(false, true) }
+  ends = [Int.min_value(), Int.max_value()]
+  (x, y) = (each(ends), each(ends))
+  expect gets_first_ink(grid, Cell { x, y }) == (x == y)
+}
