@@ -79,12 +79,27 @@ spec fn Stroke.is_valid(self) -> Bool {
 
 // Begins a stroke that will put `ink` in cells. It covers nothing until it has a sample.
 pub fn Stroke.new(grid: Grid, tool: Tool, take ink: T) -> Stroke<T> {
-  claim result.overlay.cover.cells.is_empty() and identical(result.overlay.ink, old ink)
+  claim result.overlay.cover.cells.is_empty()
+  claim every cell: Cell { identical(result.ink_at(cell), old ink) }
   claim result.grid() == grid and result.tool == tool
   claim result.start is none and result.trail is none
   claim result.is_valid()
 
-  Stroke { tool, overlay: Overlay.new(grid, ink) }
+  Stroke.checkered(grid, tool, ink, ink)
+}
+
+// Begins a stroke that will put two inks in cells, as a checkerboard. See `ink_at`.
+//
+// The second ink isn't an optional argument of `new`, since for cells that are optional
+// themselves, an ink of `none` would be taken for no second ink.
+pub fn Stroke.checkered(grid: Grid, tool: Tool, take ink: T, take second_ink: T) -> Stroke<T> {
+  claim result.overlay.cover.cells.is_empty()
+  claim identical(result.overlay.inks, (old ink, old second_ink))
+  claim result.grid() == grid and result.tool == tool
+  claim result.start is none and result.trail is none
+  claim result.is_valid()
+
+  Stroke { tool, overlay: Overlay.new(grid, (ink, second_ink)) }
 }
 
 // Follows the pointer, and returns the cells whose preview has changed: ink for those that are
@@ -129,7 +144,7 @@ pub fn Stroke.add(edit self, sample: Sample, value_at: fn(Cell) -> T) -> List<Pa
 
   claim @grid() == (old self).grid()
     and @tool == old @tool
-    and identical(@overlay.ink, old @overlay.ink)
+    and identical(@overlay.inks, old @overlay.inks)
 
   point = point_at(@grid(), sample.x, sample.y)
     else fail OutOfReach { x: sample.x, y: sample.y, margin: @grid().margin }
@@ -223,6 +238,10 @@ pub fn Stroke.preview(self) -> List<Cell> {
   @overlay.cover.cells.keys()
 }
 
+// Returns the ink that a cell of the grid has while it's covered: the first if its x + y is even,
+// and the second if that's odd. A cell past a mirror's axis has its image's ink.
+pub fn Stroke.ink_at(self, cell: Cell) -> T { @overlay.ink_at(cell) }
+
 // Ends the stroke, and returns one change for each cell of its preview.
 pub fn Stroke.finish(take self) -> List<Change<T>> {
   claim result.map(change => change.cell) == (old self).preview()
@@ -232,7 +251,7 @@ pub fn Stroke.finish(take self) -> List<Change<T>> {
 
   claim every change in result {
     identical(some(change.before), (old @overlay).earlier(change.cell))
-      and identical(change.after, old @overlay.ink)
+      and identical(change.after, (old self).ink_at(change.cell))
   }
 
   @overlay.changes()
@@ -278,14 +297,14 @@ spec fn is_halfway(middle: Point, a: Point, b: Point) -> Bool {
   a.x + b.x == 2 * middle.x and a.y + b.y == 2 * middle.y
 }
 
-// Whether an overlay has kept its grid, ink and settled cells, and some paints show what changed.
+// Whether an overlay has kept its grid, inks and settled cells, and some paints show what changed.
 spec fn moves_on<T: Owned + Copy>(
   before: Overlay<T>,
   after: Overlay<T>,
   paints: [Paint<T>],
 ) -> Bool {
   after.cover.grid == before.cover.grid
-    and identical(after.ink, before.ink)
+    and identical(after.inks, before.inks)
     and repaints(paints, before, after.cover.cells)
     and every cell: Cell {
       if before.is_settled(cell) { after.is_settled(cell) }

@@ -34,10 +34,11 @@ spec fn Fill.is_valid(self) -> Bool {
 // Begins a fill that will put `ink` in cells. It covers nothing until it has a sample. `limit` is
 // the most cells that an area may have before mirroring, and that Shift may search.
 pub fn Fill.new(grid: Grid, take ink: T, limit: Size = 1_048_576) -> Fill<T> {
-  claim result.area.is_empty() and result.is_valid() and identical(result.overlay.ink, old ink)
+  claim result.area.is_empty() and result.is_valid()
+  claim every cell: Cell { identical(result.overlay.ink_at(cell), old ink) }
   claim result.grid() == grid and result.limit == limit
 
-  Fill { overlay: Overlay.new(grid, ink), limit }
+  Fill { overlay: Overlay.new(grid, (ink, ink)), limit }
 }
 
 fn Fill.grid(self) -> Grid { @overlay.cover.grid }
@@ -169,7 +170,7 @@ pub fn Fill.finish(take self) -> List<Change<T>> {
   claim result.all_distinct(change => change.cell)
   claim every change in result {
     identical(some(change.before), (old @overlay).earlier(change.cell))
-      and identical(change.after, old @overlay.ink)
+      and identical(change.after, (old @overlay).ink_at(change.cell))
   }
 
   @overlay.changes()

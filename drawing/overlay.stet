@@ -1,7 +1,7 @@
 // The cells that a stroke covers, and the values that they had before.
 
 import ./cover { Cover, are_removed }
-import ./grid { Cell, Grid, lands_on }
+import ./grid { Cell, Grid, gets_first_ink, lands_on }
 import ./point { Point }
 
 // Tells the caller to show a value in a cell.
@@ -12,13 +12,17 @@ pub data Change<T: Owned + Copy> { cell: Cell, before: T, after: T }
 
 // Only the cover says which cells there are, so no overlay can be off its grid or out of symmetry.
 pub type Overlay<T: Owned + Copy> {
-  pub readonly ink: T,
+  pub readonly inks: (T, T),  // They alternate as a checkerboard, and may be the same.
   pub readonly cover: Cover,
   values: List<T>,  // The earlier value of each of the cover's cells, in their order.
 } where values.size == cover.cells.size
 
-pub fn Overlay.new(grid: Grid, take ink: T) -> Overlay<T> {
-  Overlay { ink, cover: Cover.new(grid), values: [] }
+pub fn Overlay.new(grid: Grid, take inks: (T, T)) -> Overlay<T> {
+  Overlay { inks, cover: Cover.new(grid), values: [] }
+}
+
+pub fn Overlay.ink_at(self, cell: Cell) -> T {
+  if gets_first_ink(@cover.grid, cell) { @inks.0 } else { @inks.1 }
 }
 
 pub fn Overlay.covers(self, cell: Cell) -> Bool { @cover.cells.has(cell) }
@@ -53,7 +57,7 @@ pub fn Overlay.update(
   removed = remove_each(edit @values, edits.positions)
   @values.append(edits.added.map(value_at))
   restored = List.filled_by(removed.size, i => Paint { cell: edits.dropped[i], value: removed[i] })
-  restored + edits.added.map(cell => Paint { cell, value: @ink })
+  restored + edits.added.map(cell => Paint { cell, value: @ink_at(cell) })
 }
 
 fn remove_each<T: Owned + Copy>(edit values: List<T>, positions: [Int]) -> List<T> {
@@ -66,10 +70,9 @@ fn remove_each<T: Owned + Copy>(edit values: List<T>, positions: [Int]) -> List<
 }
 
 pub fn Overlay.changes(self) -> List<Change<T>> {
-  List.filled_by(@values.size, at => Change {
-    cell: @cover.cells.key_at(at),
-    before: @values[at],
-    after: @ink,
+  List.filled_by(@values.size, at => {
+    cell = @cover.cells.key_at(at)
+    Change { cell, before: @values[at], after: @ink_at(cell) }
   })
 }
 
@@ -91,8 +94,9 @@ pub spec fn remembers<T: Owned + Copy>(
   }
 }
 
-// Whether the paints are those that take a picture from one set of covered cells to the next: ink
-// for each cell that's gained, the earlier value for each that's lost, each once, and nothing else.
+// Whether the paints are those that take a picture from one set of covered cells to the next: its
+// own ink for each that's gained, the earlier value for each that's lost, each once, and nothing
+// else.
 pub spec fn repaints<T: Owned + Copy>(
   paints: [Paint<T>],
   before: Overlay<T>,
@@ -100,7 +104,7 @@ pub spec fn repaints<T: Owned + Copy>(
 ) -> Bool {
   paints.all_distinct(paint => paint.cell)
     and (every paint in paints {
-      identical(paint.value, before.earlier(paint.cell) else before.ink)
+      identical(paint.value, before.earlier(paint.cell) else before.ink_at(paint.cell))
     })
     and every cell: Cell {
       (any paint in paints { paint.cell == cell }) == (before.covers(cell) != after.has(cell))

@@ -21,12 +21,15 @@ pub fn Sheet.paint(edit self, paints: [Paint<Char>]) {
 
 pub fn Sheet.drag(edit self, tool: Tool, ink: Char, samples: [Sample]) -> Stroke<Char> {
   var stroke = Stroke<Char>.new(@grid, tool, ink)
-  for sample in samples {
-    paints = stroke.add(sample, cell => @get(cell))
-    @paint(paints)
-  }
-
+  for sample in samples { _ = @follow(edit stroke, sample) }
   stroke
+}
+
+// Gives a stroke a sample, and returns what was painted.
+pub fn Sheet.follow(edit self, edit stroke: Stroke<Char>, sample: Sample) -> List<Paint<Char>> {
+  paints = stroke.add(sample, cell => @get(cell))
+  @paint(paints)
+  paints
 }
 
 // Gives a fill a sample, with values that match when they're equal, and returns what was painted.

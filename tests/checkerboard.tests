@@ -1,0 +1,74 @@
+import pixeltools { Cell, Change, Grid, Paint, Sample, Stroke, Tool }
+import ./sheet { Sheet, over }
+
+const box = Grid { width: 7, height: 5 }
+
+// The rows of a blank picture after a stroke with the inks a and b.
+fn shaded(grid: Grid, tool: Tool, samples: [Sample]) -> List<Text> {
+  var sheet = Sheet { grid }, stroke = Stroke<Char>.checkered(grid, tool, 'a', 'b')
+  for sample in samples { _ = sheet.follow(edit stroke, sample) }
+  sheet.picture().lines().map(row => copy row)
+}
+
+fn paint(x: Int, y: Int, value: Char) -> Paint<Char> { Paint { cell: Cell { x, y }, value } }
+
+test "a line's inks go by its cells, and not by where it began" {
+  expect shaded(box, :line, [over(0, 0), over(4, 0)])[0] == "ababa.."
+  expect shaded(box, :line, [over(4, 1), over(0, 1)])[1] == "babab.."
+  expect shaded(box, :line, [over(0, 0), over(3, 3)])
+    == ["a......", ".a.....", "..a....", "...a...", "......."]
+}
+
+test "a checkered pencil gives a corner its earlier value back" {
+  var sheet = Sheet { grid: box }, stroke = Stroke<Char>.checkered(box, :pencil, 'a', 'b')
+  expect sheet.follow(edit stroke, over(0, 0)) == [paint(0, 0, 'a')]
+  expect sheet.follow(edit stroke, over(1, 0)) == [paint(1, 0, 'b')]
+  expect sheet.follow(edit stroke, over(1, 1)) == [paint(1, 0, '.'), paint(1, 1, 'a')]
+  expect stroke.finish().sorted_by(change => change.cell.x)
+    == [0, 1].map(i => Change<Char> { cell: Cell { x: i, y: i }, before: '.', after: 'a' })
+}
+
+test "a preview that's drawn over the picture has the inks that it finishes with" {
+  blank = Sheet { grid: box }
+  var stroke = Stroke<Char>.checkered(box, :ellipse, 'a', 'b')
+  for sample in [over(0, 0), over(6, 4)] { _ = stroke.add(sample, cell => blank.get(cell)) }
+
+  var shown = copy blank, finished = copy blank
+  for cell in stroke.preview() { shown.cells[cell] = stroke.ink_at(cell) }
+  for change in stroke.finish() { finished.cells[change.cell] = change.after }
+  expect shown.picture() == ".babab.\nb.....b\na.....a\nb.....b\n.babab."
+  expect finished.picture() == shown.picture()
+
+  erasure = stroke.cancel()
+  expect erasure.size == 16
+  expect every cell in stroke.preview() { erasure.has(Paint { cell, value: '.' }) }
+}
+
+test "inks go by a cell's place after wrapping" {
+  grid = Grid { width: 5, height: 1, wrap_x: true }
+  expect shaded(grid, :line, [over(3, 0), over(6, 0)]) == ["ab.ba"]
+  expect shaded(grid, :line, [over(-2, 0), over(1, 0)]) == ["ab.ba"]
+}
+
+test "the same ink twice draws as one ink does" {
+  var sheet = Sheet { grid: box }
+  var stroke = each(Stroke<Char>.checkered(box, :line, 'a', 'a'), Stroke<Char>.new(box, :line, 'a'))
+  for sample in [over(0, 0), over(4, 0)] { _ = sheet.follow(edit stroke, sample) }
+  expect sheet.picture().lines()[0] == "aaaaa.."
+  expect stroke.ink_at(Cell { x: 1, y: 0 }) == 'a'
+}
+
+// NOTES.md asks the owner about the even size.
+test "a mirrored stroke's inks are symmetric, from whichever side it's drawn" {
+  odd = Grid { width: 7, height: 1, mirror_x: true }
+  expect shaded(odd, :line, each([over(0, 0), over(3, 0)], [over(6, 0), over(3, 0)])) == ["abababa"]
+  even = Grid { width: 6, height: 1, mirror_x: true }
+  expect shaded(even, :line, each([over(0, 0), over(2, 0)], [over(5, 0), over(3, 0)])) == ["abaaba"]
+}
+
+test "the second ink may be none, where cells are optional" {
+  var stroke = Stroke<Int?>.checkered(box, :line, 1, none)
+  for sample in [over(0, 0), over(2, 0)] { _ = stroke.add(sample, _ => 9) }
+  changes = stroke.finish().sorted_by(change => change.cell.x)
+  expect changes.map(change => change.after) == [1, none, 1]
+}
