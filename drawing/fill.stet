@@ -10,6 +10,8 @@ TooLarge is Shown {
   fn text(self) -> Text { "the fill would go over its limit of {@limit} cells" }
 }
 
+const default_limit = 1_048_576
+
 // One use of the fill tool, from when the pointer goes down until it comes up.
 pub type Fill<T: Owned + Copy> {
   overlay: Overlay<T>,
@@ -33,12 +35,26 @@ spec fn Fill.is_valid(self) -> Bool {
 
 // Begins a fill that will put `ink` in cells. It covers nothing until it has a sample. `limit` is
 // the most cells that an area may have before mirroring, and that Shift may search.
-pub fn Fill.new(grid: Grid, take ink: T, limit: Size = 1_048_576) -> Fill<T> {
+pub fn Fill.new(grid: Grid, take ink: T, limit: Size = default_limit) -> Fill<T> {
   claim result.area.is_empty() and result.is_valid()
-  claim every cell: Cell { identical(result.overlay.ink_at(cell), old ink) }
+  claim every cell: Cell { identical(result.ink_at(cell), old ink) }
   claim result.grid() == grid and result.limit == limit
 
-  Fill { overlay: Overlay.new(grid, (ink, ink)), limit }
+  Fill.checkered(grid, ink, ink, limit)
+}
+
+// Begins a fill that will put two inks in cells, as a checkerboard. See `ink_at`.
+pub fn Fill.checkered(
+  grid: Grid,
+  take ink: T,
+  take second_ink: T,
+  limit: Size = default_limit,
+) -> Fill<T> {
+  claim result.area.is_empty() and result.is_valid()
+  claim identical(result.overlay.inks, (old ink, old second_ink))
+  claim result.grid() == grid and result.limit == limit
+
+  Fill { overlay: Overlay.new(grid, (ink, second_ink)), limit }
 }
 
 fn Fill.grid(self) -> Grid { @overlay.cover.grid }
@@ -164,13 +180,16 @@ pub fn Fill.preview(self) -> List<Cell> {
   @overlay.cover.cells.keys()
 }
 
+// Returns the ink that a cell of the grid has while it's covered, just as `Stroke.ink_at` does.
+pub fn Fill.ink_at(self, cell: Cell) -> T { @overlay.ink_at(cell) }
+
 // Ends the fill, and returns one change for each cell of its preview.
 pub fn Fill.finish(take self) -> List<Change<T>> {
   claim result.map(change => change.cell) == (old self).preview()
   claim result.all_distinct(change => change.cell)
   claim every change in result {
     identical(some(change.before), (old @overlay).earlier(change.cell))
-      and identical(change.after, (old @overlay).ink_at(change.cell))
+      and identical(change.after, (old self).ink_at(change.cell))
   }
 
   @overlay.changes()

@@ -1,4 +1,4 @@
-import pixeltools { Cell, Change, Grid, Paint, Sample, Stroke, Tool }
+import pixeltools { Cell, Change, Fill, Grid, Paint, Sample, Stroke, Tool, TooLarge }
 import ./sheet { Sheet, over }
 
 const box = Grid { width: 7, height: 5 }
@@ -71,4 +71,42 @@ test "the second ink may be none, where cells are optional" {
   for sample in [over(0, 0), over(2, 0)] { _ = stroke.add(sample, _ => 9) }
   changes = stroke.finish().sorted_by(change => change.cell.x)
   expect changes.map(change => change.after) == [1, none, 1]
+}
+
+const ellipse = ".#####.\n#.....#\n#.....#\n#.....#\n.#####."
+
+test "a fill's inks go by its cells, and not by its seed" {
+  var sheet = Sheet.of(box, ellipse), fill = Fill<Char>.checkered(box, 'a', 'b')
+  _ = sheet.pour(edit fill, over(each(3, 2), 2))
+  expect sheet.picture() == ".#####.\n#ababa#\n#babab#\n#ababa#\n.#####."
+  expect every cell in fill.preview() { fill.ink_at(cell) == sheet.get(cell) }
+
+  sheet.paint(fill.cancel())
+  expect sheet.picture() == ellipse
+}
+
+test "a fill isn't misled by its own checkerboard, when that's painted into the picture" {
+  grid = Grid { width: 4, height: 1 }
+  var sheet = Sheet.of(grid, "bbbb"), fill = Fill<Char>.checkered(grid, 'a', 'b')
+  _ = sheet.pour(edit fill, over(0, 0))
+  expect sheet.picture() == "abab"
+  expect sheet.pour(edit fill, over(3, 0)).is_empty()
+  expect fill.finish().size == 4
+  expect fill.finish().has(Change { cell: Cell { x: 1, y: 0 }, before: 'b', after: 'b' })
+}
+
+test "a mirrored fill's inks are symmetric" {
+  grid = Grid { width: 4, height: 4, mirror_x: true, mirror_y: true }
+  var sheet = Sheet { grid }, fill = Fill<Char>.checkered(grid, 'a', 'b')
+  _ = sheet.pour(edit fill, over(each(0, 3), each(0, 3)))
+  expect sheet.picture() == "abba\nbaab\nbaab\nabba"
+}
+
+test "a checkered fill has a limit too" {
+  var sheet = Sheet.of(box, ellipse), fill = Fill<Char>.checkered(box, 'a', 'b', limit: 14)
+  expect sheet.pour(edit fill, over(3, 2)) fails TooLarge { limit: 14 }
+
+  var longer = Fill<Char>.checkered(Grid { width: 1_048_577, height: 1 }, 'a', 'b')
+  everywhere = Sample { ..over(0, 0), shift: true }
+  expect sheet.pour(edit longer, everywhere) fails TooLarge { limit: 1_048_576 }
 }
