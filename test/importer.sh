@@ -10,8 +10,8 @@ cd "$program"
 stet new . tool empty
 stet add "$package" local/pixeltools
 
-# Prints a whole stroke and a whole fill, given a cell type, an ink, a `value_at` and perhaps
-# a `matches`.
+# Prints a whole stroke and a whole fill, and begins each with two inks, given a cell type, an ink,
+# a `value_at` and perhaps a `matches`.
 strokes=0
 stroke() {
   strokes=$((strokes + 1))
@@ -23,6 +23,8 @@ stroke() {
   echo "  var $name = Fill<$1>.new(grid, $2)"
   echo "  _ = $name.add(Sample { x: 0.5, y: 0.5 }, $3, ${4:-(a, b) => a == b})"
   echo "  Console.print(\"{$name.preview().size} {$name.cancel().size} {$name.finish().size}\")"
+  echo "  _ = Stroke<$1>.checkered(grid, :line, $2, $2).ink_at(Cell { x: 1, y: 0 })"
+  echo "  _ = Fill<$1>.checkered(grid, $2, $2).ink_at(Cell { x: 1, y: 0 })"
 }
 
 {

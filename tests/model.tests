@@ -154,10 +154,33 @@ test "a shape depends only on its first and last samples" (
   expect drawn(setup.grid(), tool, wandering) == drawn(setup.grid(), tool, direct)
 }
 
+// Lays out a checkerboard by x + y. On an even size, a mirror's second half copies its first.
+fn checkerboard<T: Owned + Copy>(grid: Grid, ink: T, second_ink: T) -> Map<Cell, T> {
+  var board = Map<Cell, T>()
+  for cell in all_cells(grid) {
+    left = Cell { x: grid.width - 1 - cell.x, y: cell.y }
+    above = Cell { x: cell.x, y: grid.height - 1 - cell.y }
+    board[cell] = if grid.mirror_x and grid.width % 2 == 0 and left.x < cell.x {
+      board[left]
+    } else if grid.mirror_y and grid.height % 2 == 0 and above.y < cell.y {
+      board[above]
+    } else if (cell.x + cell.y) % 2 == 0 {
+      ink
+    } else {
+      second_ink
+    }
+  }
+
+  board
+}
+
 test "paints, the preview and the changes all agree" (setup: Setup, tool: Tool, moves: List<Move>) {
   grid = setup.grid()
+  is_checkered = each(false, true)
+  inks = checkerboard<Text>(grid, "ink", if is_checkered { "second" } else { "ink" })
   original = Map.of(all_cells(grid), cell => (cell, "{cell.x},{cell.y}"))
   var picture = copy original, stroke = Stroke<Text>.new(grid, tool, "ink")
+  if is_checkered { stroke = Stroke<Text>.checkered(grid, tool, "ink", "second") }
   for move in moves {
     paints = stroke.add(move.sample(), cell => picture[cell])
     expect Set.of(paints.map(paint => paint.cell)).size == paints.size
@@ -165,7 +188,8 @@ test "paints, the preview and the changes all agree" (setup: Setup, tool: Tool, 
 
     preview = stroke.preview()
     for cell, value in picture {
-      expect value == if preview.has(cell) { "ink" } else { original[cell] }
+      expect value == if preview.has(cell) { inks[cell] } else { original[cell] }
+      expect stroke.ink_at(cell) == inks[cell]
     }
   }
 
@@ -177,6 +201,20 @@ test "paints, the preview and the changes all agree" (setup: Setup, tool: Tool, 
   }
 
   expect replayed == picture
+}
+
+test "a second ink doesn't change which cells a stroke covers" (
+  setup: Setup,
+  tool: Tool,
+  moves: List<Move>,
+) {
+  var plain = Stroke<Int>.new(setup.grid(), tool, 1)
+  var checkered = Stroke<Int>.checkered(setup.grid(), tool, 1, 2)
+  for move in moves {
+    expect checkered.add(move.sample(), _ => 0).map(paint => paint.cell)
+      == plain.add(move.sample(), _ => 0).map(paint => paint.cell)
+    expect checkered.preview() == plain.preview()
+  }
 }
 
 type Shade = Int where 0 <= it <= 3
@@ -221,6 +259,7 @@ test "a fill covers the area that a plain search finds, whether or not it's pain
   setup: Setup,
   shades: [Shade; 49],
   ink: Shade,
+  second_ink: Shade?,
   tolerance: Tolerance,
   limit: Limit,
   pours: List<Pour>,
@@ -229,6 +268,8 @@ test "a fill covers the area that a plain search finds, whether or not it's pain
   is_painted = each(false, true)
   original = Map.of(all_cells(grid), cell => (cell, Int(shades[cell.y * 7 + cell.x])))
   var fill = Fill<Int>.new(grid, ink, limit), picture = copy original
+  if second_ink is some(second) { fill = Fill<Int>.checkered(grid, ink, second, limit) }
+  inks = checkerboard<Int>(grid, ink, second_ink else ink)
   var area = List<Cell>(), keys = (false, false)
   for pour in pours {
     seed = all_cells(grid).first_where(cell => {
@@ -268,12 +309,13 @@ test "a fill covers the area that a plain search finds, whether or not it's pain
     expected = with_images(grid, area)
     expect Set.of(fill.preview()) == expected and fill.preview().size == expected.size
     expect picture.all(
-      (cell, value) => value == if expected.has(cell) { ink } else { original[cell] }
+      (cell, value) => value == if expected.has(cell) { inks[cell] } else { original[cell] }
     )
+    expect inks.all((cell, value) => fill.ink_at(cell) == value)
   }
 
   expect fill.finish()
-    == fill.preview().map(cell => Change<Int> { cell, before: original[cell], after: ink })
+    == fill.preview().map(cell => Change<Int> { cell, before: original[cell], after: inks[cell] })
   for paint in fill.cancel() { picture[paint.cell] = paint.value }
   expect picture == original
 }
