@@ -240,7 +240,15 @@ pub fn Stroke.preview(self) -> List<Cell> {
 
 // Returns the ink that a cell of the grid has while it's covered: the first if its x + y is even,
 // and the second if that's odd. A cell past a mirror's axis has its image's ink.
-pub fn Stroke.ink_at(self, cell: Cell) -> T { @overlay.ink_at(cell) }
+pub fn Stroke.ink_at(self, cell: Cell) -> T {
+  // It's the ink that `add` paints, and a cell's mirror images have the same one.
+  claim identical(result, @overlay.ink_at(cell))
+  claim every image: Cell {
+    if are_images(@grid(), cell, image) { identical(result, @overlay.ink_at(image)) }
+  }
+
+  @overlay.ink_at(cell)
+}
 
 // Ends the stroke, and returns one change for each cell of its preview.
 pub fn Stroke.finish(take self) -> List<Change<T>> {

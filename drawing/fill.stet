@@ -181,7 +181,15 @@ pub fn Fill.preview(self) -> List<Cell> {
 }
 
 // Returns the ink that a cell of the grid has while it's covered, just as `Stroke.ink_at` does.
-pub fn Fill.ink_at(self, cell: Cell) -> T { @overlay.ink_at(cell) }
+pub fn Fill.ink_at(self, cell: Cell) -> T {
+  // It's the ink that `add` paints, and a cell's mirror images have the same one.
+  claim identical(result, @overlay.ink_at(cell))
+  claim every image: Cell {
+    if are_images(@grid(), cell, image) { identical(result, @overlay.ink_at(image)) }
+  }
+
+  @overlay.ink_at(cell)
+}
 
 // Ends the fill, and returns one change for each cell of its preview.
 pub fn Fill.finish(take self) -> List<Change<T>> {

@@ -109,6 +109,12 @@ pub spec fn are_images(grid: Grid, a: Cell, b: Cell) -> Bool {
     or (grid.mirror_y and a.y + b.y == grid.height - 1 and a.x == b.x)
 }
 
+// Whether a cell is in the right or bottom half of a grid that's mirrored across an even size.
+pub spec fn is_past_even_mirror(grid: Grid, cell: Cell) -> Bool {
+  (grid.mirror_x and grid.width % 2 == 0 and 2 * cell.x >= grid.width)
+    or (grid.mirror_y and grid.height % 2 == 0 and 2 * cell.y >= grid.height)
+}
+
 pub spec fn lands_on(grid: Grid, point: Point, cell: Cell) -> Bool {
   lands_at(point.x, cell.x, grid.width, grid.wrap_x, grid.mirror_x)
     and lands_at(point.y, cell.y, grid.height, grid.wrap_y, grid.mirror_y)

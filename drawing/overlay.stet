@@ -1,7 +1,7 @@
 // The cells that a stroke covers, and the values that they had before.
 
 import ./cover { Cover, are_removed }
-import ./grid { Cell, Grid, gets_first_ink, lands_on }
+import ./grid { Cell, Grid, gets_first_ink, is_on, is_past_even_mirror, lands_on }
 import ./point { Point }
 
 // Tells the caller to show a value in a cell.
@@ -22,6 +22,11 @@ pub fn Overlay.new(grid: Grid, take inks: (T, T)) -> Overlay<T> {
 }
 
 pub fn Overlay.ink_at(self, cell: Cell) -> T {
+  // A cell goes by its x + y, unless that would break the symmetry.
+  claim if is_on(@cover.grid, cell) and not is_past_even_mirror(@cover.grid, cell) {
+    identical(result, if (cell.x + cell.y) % 2 == 0 { @inks.0 } else { @inks.1 })
+  }
+
   if gets_first_ink(@cover.grid, cell) { @inks.0 } else { @inks.1 }
 }
 
