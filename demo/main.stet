@@ -1,4 +1,4 @@
-// Draws four small cross-stitch charts from made-up pointer movement, and prints them.
+// Draws five small cross-stitch charts from made-up pointer movement, and prints them.
 
 import math { tau }
 import pixeltools { Cell, Change, Fill, Grid, Paint, Sample, Stroke, Tool }
@@ -8,6 +8,7 @@ table Thread | symbol: Str {
   bare       | ". "
   black      | "# "
   red        | "o "
+  white      | "+ "
 }
 
 type Chart { grid: Grid, stitches: List<Thread>, history: List<List<Change<Thread>>> = [] }
@@ -31,7 +32,15 @@ fn Chart.drag(edit self, tool: Tool, thread: Thread, samples: [Sample]) {
 
 // A fill is used in the same way, and also asks which threads match.
 fn Chart.fill(edit self, thread: Thread, samples: [Sample]) {
-  var fill = Fill<Thread>.new(@grid, thread)
+  @pour(Fill.new(@grid, thread), samples)
+}
+
+// Two threads that alternate give a shade between them. `Stroke.checkered` does that for any tool.
+fn Chart.shade(edit self, thread: Thread, second_thread: Thread, samples: [Sample]) {
+  @pour(Fill.checkered(@grid, thread, second_thread), samples)
+}
+
+fn Chart.pour(edit self, take fill: Fill<Thread>, samples: [Sample]) {
   for sample in samples {
     paints = fill.add(sample, cell => @stitches[@index(cell)], (value, seed) => value == seed)
     for paint in paints { @stitches[@index(paint.cell)] = paint.value }
@@ -102,9 +111,19 @@ fn rings() -> Chart {
   chart
 }
 
+fn ball() -> Chart {
+  var chart = Chart.new(Grid { width: 11, height: 11 })
+  chart.drag(:ellipse, :black, [at(0.5, 0.5), at(10.5, 10.5)])
+  chart.drag(:line, :black, [at(0.5, 5.5), at(10.5, 5.5)])
+  chart.shade(:red, :white, [at(5.5, 2.5)])
+  chart.shade(:red, :white, [at(4.5, 8.5)])
+  chart
+}
+
 fn main() {
   face().print("A circle, one eye and half a smile, in a mirror:")
   gem().print("\nOne snapped line and an ellipse, in two mirrors:")
   wave().print("\nA freehand wave that runs off the right and comes back at the left:")
   rings().print("\nOne ring filled in, and the other's outline recolored with Alt:")
+  ball().print("\nA ball that's shaded with two threads, by two fills that line up:")
 }
