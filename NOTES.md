@@ -37,5 +37,4 @@
 - A stroke or a fill can still be used after `finish` or `cancel`. Those calls then get a copy, and it goes on as if its preview were still painted.
 - A fill's sample that has no seed takes back the last area, and is never too large, even with Shift. A limit of 0 refuses every seed.
 - Pressing or releasing Alt is a change of keys even while Shift is down, so a fill finds its area again from the cell under the pointer. That only shows with a tolerance: on 10, 11, 12, a fill that began on 10 and has moved to 11 then gains 12.
-- With two inks, a cell gets the first if its x + y is even, and the second if that's odd, by its own place on the grid after wrapping. Past a mirror's axis, it gets its image's ink.
 - A grid's mirrors are part of the grid. On an even size, shading that's drawn with a mirror on doesn't line up, past the axis, with shading that's drawn with it off.

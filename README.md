@@ -1,5 +1,5 @@
 # pixeltools
-A Stet package that turns pointer movement into tidy cells on a coarse grid, for icon editors, cross-stitch charts and tile maps. It has a pencil that takes back doubled corners and trembles, lines with even steps, balanced ellipses and a fill, with optional mirroring and wraparound. You keep the picture, and its cells can hold any type that can be copied.
+A Stet package that turns pointer movement into tidy cells on a coarse grid, for icon editors, cross-stitch charts and tile maps. It has a pencil that takes back doubled corners and trembles, lines with even steps, balanced ellipses and a fill, with optional mirroring, wraparound and shading in two inks. You keep the picture, and its cells can hold any type that can be copied.
 
 ## Using it
 Add it to your project with `stet add PATH/TO/THIS/FOLDER local/pixeltools`. Then make a `Stroke` when the pointer goes down, `add` each sample, and `finish` it when the pointer comes up.
@@ -28,17 +28,19 @@ fn main() {
 ..#..#..
 8 cells changed
 ```
-[demo/main.stet](demo/main.stet) is a longer example, with all three tools, the fill and undo. Build it with `stet build demo/main.stet -o tmp/demo`, and run `tmp/demo`.
+[demo/main.stet](demo/main.stet) is a longer example, with all three tools, the fill, shading and undo. Build it with `stet build demo/main.stet -o tmp/demo`, and run `tmp/demo`.
 
 | Call | What it does |
 |-|-|
 | `Stroke<T>.new(grid, tool, ink)` | Begins a stroke that will put `ink` in cells. |
+| `Stroke<T>.checkered(grid, tool, ink, second_ink)` | Begins one that will put [two inks](#shading-with-two-inks) in cells, as a checkerboard. |
 | `add(sample, value_at)` | Follows the pointer, and returns a `Paint { cell, value }` for each cell whose preview changed. `value_at` reads a cell of your picture. |
 | `preview()` | Returns all the cells that are covered so far. |
+| `ink_at(cell)` | Returns the ink that a cell of the preview has. |
 | `finish()` | Returns a `Change { cell, before, after }` for each covered cell. |
 | `cancel()` | Returns the paints that erase the preview. |
 
-You can apply the paints straight to your picture, as above. Or leave the picture alone, draw `preview()` over it, and apply the changes at the end.
+You can apply the paints straight to your picture, as above. Or leave the picture alone, draw `preview()` over it with `ink_at`, and apply the changes at the end.
 
 A `Sample { x, y, shift, alt }` is measured in cells, so divide screen positions by your zoom. (0.5, 0.5) is the middle of the top left cell. When a key goes down or up, add the same position again.
 
@@ -58,7 +60,7 @@ A `Sample { x, y, shift, alt }` is measured in cells, so divide screen positions
 `add` fails with `OutOfReach` for a sample that's beyond the margin or isn't a number. The stroke is unchanged, and can go on.
 
 ## Filling an area
-A `Fill` is used like a `Stroke`, and has the same `preview`, `finish` and `cancel`. Its `add` also takes a function that says whether a cell's value matches the seed's.
+A `Fill` is used like a `Stroke`, and has the same `preview`, `ink_at`, `finish` and `cancel`. Its `add` also takes a function that says whether a cell's value matches the seed's.
 
 ```stet
 import local/pixeltools { Fill, Grid, Sample }
@@ -98,6 +100,36 @@ The *seed* is the cell under the pointer, after wrapping. Beyond an edge that do
 `Fill<T>.new(grid, ink, limit)` takes a limit, which is 1,048,576 cells if you leave it out. `add` fails with `TooLarge` if the area has more cells than that before mirroring, or if Shift would have to search a grid that has. It fails with `OutOfReach` as a stroke does. Either way the fill is unchanged, and can go on.
 
 Without Shift, time and memory go with the area, and not the grid. An area at the default limit takes about 0.4 s and 200 MB, and about four times that with both mirrors. A refusal isn't remembered, so each sample in an area that's too large searches up to the limit again.
+
+## Shading with two inks
+To alternate two inks, begin with `Stroke<T>.checkered(grid, tool, ink, second_ink)` or `Fill<T>.checkered(grid, ink, second_ink, limit)` in place of `new`. The limit is optional here too. The same cells are covered, and each paint and change has its cell's own ink.
+
+```stet
+import local/pixeltools { Fill, Grid, Sample }
+
+fn main() {
+  picture = [".#####.", "#.....#", "#.....#", "#.....#", ".#####."].map(row => row.char_list())
+  var fill = Fill<Char>.checkered(Grid { width: 7, height: 5 }, 'a', 'b')
+
+  tap = Sample { x: 3.5, y: 2.5 }
+  _ = fill.add(tap, cell => picture[cell.y][cell.x], (value, seed) => value == seed)
+
+  // This leaves the picture alone, and draws the preview over it.
+  var screen = copy picture
+  for cell in fill.preview() { screen[cell.y][cell.x] = fill.ink_at(cell) }
+  for row in screen { Console.print(row.map(c => "{c}").join("")) }
+}
+```
+```text
+.#####.
+#ababa#
+#babab#
+#ababa#
+.#####.
+```
+- A cell gets the first ink if its x + y is even, and the second if that's odd. It goes by its own place on the grid, after wrapping, so separate strokes line up. If a grid wraps at an odd size, like inks meet at its seam.
+- A mirrored drawing stays exactly symmetric. So where a mirror runs across an even size, the right or bottom half takes the inks of the left or top one, and like inks meet at the axis. A mirrored row of 6 is `abaaba`.
+- The inks may be the same, and are never compared. If your cells are optional, either may be `none`.
 
 ## How the pencil tidies a stroke
 It follows the pointer cell by cell, including the cells that join distant samples.
@@ -139,10 +171,15 @@ These hold for every grid, and for strokes of any length.
 - The preview is exactly the area and its mirror images. A sample with no seed covers nothing, and one in the area with the same keys changes nothing.
 - Any other sample that's in reach is refused if its area, or with Shift the grid, has more cells than the limit, and only then.
 
+**Inks**
+- A cell has the first ink if its x + y is even, and otherwise the second, unless it's past the axis of a mirror across an even size. Every cell has the same ink as its mirror images. So its ink depends only on the grid and the two inks.
+- That's the ink that `ink_at` gives, that `add` paints and that the finished change has, and no sample changes it. After `new`, every cell has the one ink.
+- All that's said here about which cells are covered holds whatever the inks are.
+
 **Every tool, and the fill**
 - The preview is inside the grid, has each cell once, and is exactly symmetric in each mirror, for odd and even sizes. That holds whatever code makes or changes a stroke, since only [drawing/cover.stet](drawing/cover.stet) can change its cells, and all code there has to prove it.
-- Each `add` paints ink on the cells that it gains, and the earlier value on those that it takes back. It paints each once, and nothing else. `cancel` restores each covered cell once.
-- A finished change has just the cells of the preview, each once, with its earlier value and the ink.
+- Each `add` paints each cell that it gains with that cell's ink, and the earlier value on those that it takes back. It paints each once, and nothing else. `cancel` restores each covered cell once.
+- A finished change has just the cells of the preview, each once, with its earlier value and its ink.
 
 The proofs cover calls that return. They were checked with Int and the demo's threads as the cell type, and take it that `value_at` and `matches` only read. Your program doesn't have to prove them again for its own cell type. A cell's earlier value is what `value_at` gave when the cell became covered.
 
@@ -152,6 +189,7 @@ The proofs cover calls that return. They were checked with Int and the demo's th
 - Which of a line's steps are the longer ones, within the limits above.
 - That an ellipse has no doubled cells except at the tips of a thin one, and that turning its box on its side turns it. Both are tried on boxes of up to 40 cells each way.
 - That `value_at` is only asked about cells of the grid, and that a picture which gets each paint ends up the same as one that gets the finished change.
+- That a stroke with two inks covers the very cells that it would with one, even where the proofs leave a choice.
 - That a fill reads nothing while the pointer stays in its area, and otherwise, without Shift, only the area and the cells around it, stopping at the limit.
 - That a program which imports the package passes `stet prove`, with eleven cell types.
 - What an `OutOfReach` or a `TooLarge` holds and says, and the default limit.
