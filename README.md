@@ -150,7 +150,7 @@ These hold for every grid, and for strokes of any length.
 **The pencil**
 - From each sample to the next, the pointer's *walk* goes cell by cell, within half a cell of the straight line. Where that passes exactly between two cells, the walk takes the lower or the right one, so it has the same cells in both directions.
 - The preview is exactly the cells where one path lands, after clipping, wrapping and mirroring. That path is the walk with its trembles and then its corners left out, by the rules above. [drawing/tidying.stet](drawing/tidying.stet) states them for the proof.
-- The path has no gaps, never turns through an L-shaped corner, and runs from the first sample's cell to the latest one's.
+- The path has no gaps, never turns through an L-shaped corner, and runs from the first sample's cell to the latest one's. Cells can still form an L where it meets itself or its images.
 - It has only cells of the walk. It passes through or beside each of them, unless the pointer just stepped out to that one and straight back.
 - A tremble anywhere in a walk leaves the path as a steady hand would draw it, unless its step out began a retracing or the next step is backward. Two steps onward and two back keep the far cell for good.
 - Only the path's last two cells and their images are ever taken back.
@@ -167,14 +167,17 @@ These hold for every grid, and for strokes of any length.
 
 **Fills**
 - The area is just what the table above says, for the picture as it was before the fill. Without Shift, each of its cells is connected to the seed through matching cells, and no matching neighbor is left out.
-- With no key down, it never gets out of a closed outline of cells that don't match, even one with diagonal steps.
-- The preview is exactly the area and its mirror images. A sample with no seed covers nothing, and one in the area with the same keys changes nothing.
+- With no key down, the area never gets out of a closed outline of cells that don't match, even one with diagonal steps.
+- The preview is exactly the area and its mirror images. Outlines don't stop the images, so they can cover one if your picture isn't symmetric.
+- A sample with no seed covers nothing, and one in the area with the same keys changes nothing.
 - Any other sample that's in reach is refused if its area, or with Shift the grid, has more cells than the limit, and only then.
 
 **Inks**
-- A cell has the first ink if its x + y is even, and otherwise the second, unless it's past the axis of a mirror across an even size. Every cell has the same ink as its mirror images. So its ink depends only on the grid and the two inks.
-- That's the ink that `ink_at` gives, that `add` paints and that the finished change has, and no sample changes it. After `new`, every cell has the one ink.
-- All that's said here about which cells are covered holds whatever the inks are.
+- A cell has the first ink if its x + y is even, and the second if that's odd. The exception is a mirror across an even width or height, where the right or bottom half takes the inks of the other half.
+- Every cell has the same ink as its mirror images.
+- Strokes and fills with the same two inks line up, as long as their grids have the same size and mirrors.
+- `ink_at`, the paints and the finished change agree on a cell's ink, and no sample changes it. After `new`, every cell has the one ink.
+- The other rules in this section hold with one ink or two.
 
 **Every tool, and the fill**
 - The preview is inside the grid, has each cell once, and is exactly symmetric in each mirror, for odd and even sizes. That holds whatever code makes or changes a stroke, since only [drawing/cover.stet](drawing/cover.stet) can change its cells, and all code there has to prove it.
