@@ -1,13 +1,13 @@
 # Notes
 
 ## Open questions about the spec
-- **Should two inks be mirrored, where a mirror runs across an even size?** There a cell's x + y is even just when its image's is odd, so the checkerboard that was asked for can't be symmetric. Rule 4 wins: the right or bottom half takes the inks of the left or top one, and like inks meet at the axis. A mirrored row of 6 is `abaaba`. The alternative is `ababab`, with rule 4 and SPEC.md narrowed to which cells are covered.
+None.
 
 ## Rules that must always hold
 1. My freehand stroke has no gaps, however fast I move, and even after corners are removed. It always ends under the pointer.
 2. My freehand stroke never turns through an L-shaped corner.
 3. A cell that's taken back gets its earlier value again, and no other part of my stroke is lost with it.
-4. A mirrored drawing is exactly symmetric, inks and all, on odd and even grids, and nothing lands outside the grid. No way of making or changing a stroke escapes this, the fill's included.
+4. A mirrored drawing is exactly symmetric, inks and all, on odd and even grids, and nothing lands outside the grid. No way of making or changing a stroke escapes this, the fill's included. Where a checkerboard can't be symmetric, this rule wins, so a mirrored row of 6 is `abaaba`.
 5. The finished change is what the preview showed, and has each cell at most once.
 6. A line's steps differ by at most one cell, and a snapped line's are all the same.
 7. An ellipse is closed, fills its box, and looks the same from each side.

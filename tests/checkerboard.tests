@@ -58,7 +58,7 @@ test "the same ink twice draws as one ink does" {
   expect stroke.ink_at(Cell { x: 1, y: 0 }) == 'a'
 }
 
-// NOTES.md asks the owner about the even size.
+// On an even size a checkerboard can't be symmetric, and symmetry wins.
 test "a mirrored stroke's inks are symmetric, from whichever side it's drawn" {
   odd = Grid { width: 7, height: 1, mirror_x: true }
   expect shaded(odd, :line, each([over(0, 0), over(3, 0)], [over(6, 0), over(3, 0)])) == ["abababa"]
