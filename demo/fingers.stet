@@ -1,0 +1,51 @@
+// Lets several fingers draw on one picture at once.
+
+import pixeltools { Change, Grid, Paint, Sample, Stroke }
+
+type Canvas {
+  picture: List<List<Char>>,
+  strokes: Map<Int, Stroke<Char>> = Map(),  // One for each finger that's down.
+  history: List<List<Paint<Char>>> = [],
+}
+
+fn Canvas.move(edit self, finger: Int, sample: Sample) {
+  paints = @strokes[finger].add(sample, cell => @picture[cell.y][cell.x])
+  for paint in paints { @picture[paint.cell.y][paint.cell.x] = paint.value }
+}
+
+fn Canvas.cancel(edit self, finger: Int) {
+  stroke = @strokes.swap_remove(finger) else return
+  for paint in stroke.cancel() { @picture[paint.cell.y][paint.cell.x] = paint.value }
+}
+
+fn Canvas.finish(edit self, finger: Int) {
+  if @strokes.swap_remove(finger) is some(stroke) { @apply(stroke.finish()) }
+}
+
+fn Canvas.apply(edit self, changes: [Change<Char>]) {
+  @history.push(changes.map(change => Paint { cell: change.cell, value: change.before }))
+  for change in changes { @picture[change.cell.y][change.cell.x] = change.after }
+}
+
+fn Canvas.undo(edit self) {
+  paints = @history.pop() else return
+  for paint in paints { @picture[paint.cell.y][paint.cell.x] = paint.value }
+}
+
+fn Canvas.screen(self) -> Text { @picture.map(row => row.map(c => "{c}").join("")).join("\n") }
+
+fn main() {
+  var canvas = Canvas { picture: [".....".char_list()] }
+  for finger, (ink, from, to) in [('a', 0.5, 3.5), ('b', 4.5, 1.5), ('c', 2.5, 2.5)] {
+    canvas.strokes[finger] = Stroke.new(Grid { width: 5, height: 1 }, :pencil, ink)
+    for x in [from, to] { canvas.move(finger, Sample { x, y: 0.5 }) }
+  }
+
+  Console.print("{canvas.screen()} with three fingers down")
+  canvas.cancel(2)
+  canvas.finish(0)
+  canvas.finish(1)
+  Console.print("{canvas.screen()} with c canceled, and a and b finished")
+  canvas.undo()
+  Console.print("{canvas.screen()} with b undone")
+}
