@@ -15,9 +15,11 @@ None.
 9. A stroke that flicks out two or more cells, and straight back, draws just the line between.
 10. My choice of cell type never stops my program's release.
 11. A fill covers exactly its area and that area's mirror images. It leaves no hole, and with no key down the area never leaks through a closed outline, even at a diagonal step.
-12. A fill's finished change is what its preview showed, with each cell once and its earlier value. Canceling gives me my picture back.
+12. A fill's finished change is what its preview showed, with each cell once and its earlier value. Canceling gives me my picture back, if nothing else has painted it.
 13. On one grid, with the same two inks, a cell gets the same ink whatever the tool, wherever my stroke began and whichever way it went. So separate strokes always line up.
 14. A second ink never changes which cells are covered, and each cell finishes with the ink that its preview showed.
+15. A stroke or a fill gives back the earlier values that it read, whatever has been painted since.
+16. If I run several strokes at once as README.md shows, a canceled one leaves nothing, and undoing the latest finished one gives back the picture from just before it was applied.
 
 ## Other rules that a user would notice
 - A corner is a turn in the pencil's own path. Where a stroke crosses or retraces itself, or meets its mirror image or its wrapped self, cells can still form an L, and they're all kept.

@@ -17,7 +17,7 @@ fn main() {
     for paint in paints { picture[paint.cell.y][paint.cell.x] = paint.value }
   }
 
-  changes = stroke.finish()  // Keep these for undo.
+  changes = stroke.finish()  // Keep these for undo, if you have one stroke at a time.
   for row in picture { Console.print(row.map(c => "{c}").join("")) }
   Console.print("{changes.size} cells changed")
 }
@@ -41,6 +41,8 @@ fn main() {
 | `cancel()` | Returns the paints that erase the preview. |
 
 You can apply the paints straight to your picture, as above. Or leave the picture alone, draw `preview()` over it with `ink_at`, and apply the changes at the end.
+
+**A stroke or a fill gives back the earlier values that it read, whatever has been painted since.** So only apply its paints, or undo with a change's `before`, if nothing else changes your picture while it's under way. Otherwise, as with a second finger or an undo in the middle of a stroke, you can bring back ink that was canceled or wipe out ink that was kept. [Several strokes at once](#several-strokes-at-once) shows what to do then.
 
 A `Sample { x, y, shift, alt }` is measured in cells, so divide screen positions by your zoom. (0.5, 0.5) is the middle of the top left cell. When a key goes down or up, add the same position again.
 
@@ -93,7 +95,7 @@ The *seed* is the cell under the pointer, after wrapping. Beyond an edge that do
 | `alt` | Those that it reaches through corners too, such as a whole outline |
 | `shift`, with or without `alt` | Every matching cell of the grid |
 
-- A cell is always compared with the seed, so a tolerance doesn't creep along a gradient. Both values are from your picture as it was before the fill, whether or not you apply the paints.
+- A cell is always compared with the seed, so a tolerance doesn't creep along a gradient. Both values are from your picture as it was before the fill, whether or not you apply the paints. If something else paints meanwhile, the fill only sees that in cells that it doesn't cover, when it next looks for an area.
 - The area is found without the mirrors. Its images are then covered too, whatever they hold.
 - Each sample's area replaces the last. But while the seed stays in the area (not counting its images) and the keys are the same, nothing changes and your picture isn't read.
 
@@ -130,6 +132,71 @@ fn main() {
 - A cell gets the first ink if its x + y is even, and the second if that's odd. It goes by its own place on the grid, after wrapping, so separate strokes line up. If a grid wraps at an odd size, like inks meet at its seam.
 - A mirrored drawing stays exactly symmetric. So where a mirror runs across an even size, the right or bottom half takes the inks of the left or top one, and like inks meet at the axis. A mirrored row of 6 is `abaaba`.
 - The inks may be the same, and are never compared. If your cells are optional, either may be `none`.
+
+## Several strokes at once
+Keep the previews out of your picture, and draw them over it. Use neither the paints nor `cancel`, and for undo, save what each cell holds just as you apply a change. Then a canceled stroke leaves nothing, and undoing the latest finished one gives back the picture from just before it was applied. The same goes for fills.
+
+```stet
+import local/pixeltools { Change, Grid, Paint, Sample, Stroke }
+
+type Canvas {
+  picture: List<List<Char>>,                // Only finished changes go in here.
+  strokes: Map<Int, Stroke<Char>> = Map(),  // One for each finger that's down.
+  history: List<List<Paint<Char>>> = [],    // The paints that undo each finished change.
+}
+
+fn Canvas.move(edit self, finger: Int, sample: Sample) {
+  _ = @strokes[finger].add(sample, cell => @picture[cell.y][cell.x])
+}
+
+// The stroke has painted nothing, so it's just dropped.
+fn Canvas.cancel(edit self, finger: Int) { _ = @strokes.swap_remove(finger) }
+
+fn Canvas.finish(edit self, finger: Int) {
+  if @strokes.swap_remove(finger) is some(stroke) { @apply(stroke.finish()) }
+}
+
+// Undo needs what each cell holds now, and a change's `before` may be older than that.
+fn Canvas.apply(edit self, changes: [Change<Char>]) {
+  @history.push(changes.map(Change { cell, .. } => Paint { cell, value: @picture[cell.y][cell.x] }))
+  for change in changes { @picture[change.cell.y][change.cell.x] = change.after }
+}
+
+fn Canvas.undo(edit self) {
+  paints = @history.pop() else return
+  for paint in paints { @picture[paint.cell.y][paint.cell.x] = paint.value }
+}
+
+fn Canvas.screen(self) -> Text {
+  var screen = copy @picture
+  for _, stroke in @strokes {
+    for cell in stroke.preview() { screen[cell.y][cell.x] = stroke.ink_at(cell) }
+  }
+
+  screen.map(row => row.map(c => "{c}").join("")).join("\n")
+}
+
+fn main() {
+  var canvas = Canvas { picture: [".....".char_list()] }
+  for finger, (ink, from, to) in [('a', 0.5, 3.5), ('b', 4.5, 1.5), ('c', 2.5, 2.5)] {
+    canvas.strokes[finger] = Stroke.new(Grid { width: 5, height: 1 }, :pencil, ink)
+    for x in [from, to] { canvas.move(finger, Sample { x, y: 0.5 }) }
+  }
+
+  Console.print("{canvas.screen()} with three fingers down")
+  canvas.cancel(2)
+  canvas.finish(0)
+  canvas.finish(1)
+  Console.print("{canvas.screen()} with c canceled, and a and b finished")
+  canvas.undo()
+  Console.print("{canvas.screen()} with b undone")
+}
+```
+```text
+abcbb with three fingers down
+abbbb with c canceled, and a and b finished
+aaaa. with b undone
+```
 
 ## How the pencil tidies a stroke
 It follows the pointer cell by cell, including the cells that join distant samples.
@@ -192,6 +259,7 @@ The proofs cover calls that return. They were checked with Int and the demo's th
 - Which of a line's steps are the longer ones, within the limits above.
 - That an ellipse has no doubled cells except at the tips of a thin one, and that turning its box on its side turns it. Both are tried on boxes of up to 40 cells each way.
 - That `value_at` is only asked about cells of the grid, and that a picture which gets each paint ends up the same as one that gets the finished change.
+- That cancel and undo are right with [several strokes at once](#several-strokes-at-once). That example is [demo/fingers.stet](demo/fingers.stet), and it's tried on generated mixes of three fingers, a fill and undo.
 - That a stroke with two inks covers the very cells that it would with one, even where the proofs leave a choice.
 - That a fill reads nothing while the pointer stays in its area, and otherwise, without Shift, only the area and the cells around it, stopping at the limit.
 - That a program which imports the package passes `stet prove`, with eleven cell types.

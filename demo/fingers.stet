@@ -3,27 +3,25 @@
 import pixeltools { Change, Grid, Paint, Sample, Stroke }
 
 type Canvas {
-  picture: List<List<Char>>,
+  picture: List<List<Char>>,                // Only finished changes go in here.
   strokes: Map<Int, Stroke<Char>> = Map(),  // One for each finger that's down.
-  history: List<List<Paint<Char>>> = [],
+  history: List<List<Paint<Char>>> = [],    // The paints that undo each finished change.
 }
 
 fn Canvas.move(edit self, finger: Int, sample: Sample) {
-  paints = @strokes[finger].add(sample, cell => @picture[cell.y][cell.x])
-  for paint in paints { @picture[paint.cell.y][paint.cell.x] = paint.value }
+  _ = @strokes[finger].add(sample, cell => @picture[cell.y][cell.x])
 }
 
-fn Canvas.cancel(edit self, finger: Int) {
-  stroke = @strokes.swap_remove(finger) else return
-  for paint in stroke.cancel() { @picture[paint.cell.y][paint.cell.x] = paint.value }
-}
+// The stroke has painted nothing, so it's just dropped.
+fn Canvas.cancel(edit self, finger: Int) { _ = @strokes.swap_remove(finger) }
 
 fn Canvas.finish(edit self, finger: Int) {
   if @strokes.swap_remove(finger) is some(stroke) { @apply(stroke.finish()) }
 }
 
+// Undo needs what each cell holds now, and a change's `before` may be older than that.
 fn Canvas.apply(edit self, changes: [Change<Char>]) {
-  @history.push(changes.map(change => Paint { cell: change.cell, value: change.before }))
+  @history.push(changes.map(Change { cell, .. } => Paint { cell, value: @picture[cell.y][cell.x] }))
   for change in changes { @picture[change.cell.y][change.cell.x] = change.after }
 }
 
@@ -32,7 +30,14 @@ fn Canvas.undo(edit self) {
   for paint in paints { @picture[paint.cell.y][paint.cell.x] = paint.value }
 }
 
-fn Canvas.screen(self) -> Text { @picture.map(row => row.map(c => "{c}").join("")).join("\n") }
+fn Canvas.screen(self) -> Text {
+  var screen = copy @picture
+  for _, stroke in @strokes {
+    for cell in stroke.preview() { screen[cell.y][cell.x] = stroke.ink_at(cell) }
+  }
+
+  screen.map(row => row.map(c => "{c}").join("")).join("\n")
+}
 
 fn main() {
   var canvas = Canvas { picture: [".....".char_list()] }
