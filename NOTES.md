@@ -12,7 +12,7 @@ None.
 6. A line's steps differ by at most one cell, and a snapped line's are all the same.
 7. An ellipse is closed, fills its box, and looks the same from each side.
 8. A tremble leaves no trace: I get the stroke that a steady hand would have drawn, unless the tremble is part of a retracing. No cell older than the path's latest two is taken back, and where these two rules meet, that one wins.
-9. A stroke that flicks out two or more cells, and straight back, draws just the line between.
+9. A stroke of one move out, of two or more cells, and one move back to its first cell, draws just the line between.
 10. My choice of cell type never stops my program's release.
 11. A fill covers exactly its area and that area's mirror images. It leaves no hole, and with no key down the area never leaks through a closed outline, even at a diagonal step.
 12. A fill's finished change is what its preview showed, with each cell once and its earlier value. Canceling gives me my picture back, if nothing else has painted it.
@@ -26,7 +26,6 @@ None.
 - The pencil removes every such corner, even one that was meant, such as a rectangle's. Two lines make a sharp one.
 - Trembles and retracing go by the cells that the pointer was in, before corners are removed, and before clipping, wrapping and mirroring. Another sample in the same cell isn't a step.
 - The pencil doesn't allow for shake within a cell, so a slow, shaky stroke can leave an L where cells meet.
-- A fast return that stops partway can lose the far cell. (0,0), (4,3), (2,1) goes out through (2,2) and comes back through (2,1), so (4,3) goes as a tremble.
 - At a stroke's start there's nothing to retrace, so one step out and back is always a tremble.
 - A mirror's axis is always the middle of the grid. Only what lands on the grid is mirrored, and wrapping comes before mirroring.
 - A tap draws one cell with the pencil, the line or the ellipse, and a stroke with no samples changes nothing.

@@ -205,7 +205,13 @@ It follows the pointer cell by cell, including the cells that join distant sampl
 - Corners are removed from the steps that remain. So the two latest cells can both be taken back, but no older one.
 - A cell that the rest of the stroke covers, directly or through a mirror or a wrap, stays.
 
-This has two limits. Movement can't show whether a one-cell spur was meant, so it goes, even at the stroke's start or end. And a pointer that circles among three or four cells, or goes back two, can still leave an L. A tremble to one side and then one backward count as retracing, so the first stray cell stays.
+A stroke of one move out, of two or more cells, and one move back to its first cell, draws just the line between.
+
+The cells that a pointer passes can't show what it meant, so the pencil has these limits.
+- A one-cell spur goes, even at the stroke's start or end.
+- A pointer that circles among three or four cells, or goes back two, can still leave an L. A tremble to one side and then one backward count as retracing, so the first stray cell stays.
+- Any return other than that one move back can lose the far cell, even one that goes all the way. (0,0), (3,1), (0,0) keeps (3,1), but (0,0), (3,1), (2,1), (0,0) loses it.
+- Going back over a slanted stroke usually doubles its corners, even with a steady hand.
 
 ## What's proved
 These hold for every grid, and for strokes of any length.

@@ -83,3 +83,18 @@ test "a fast return along any line draws just that line" {
     }
   }
 }
+
+const square = Grid { width: 8, height: 8 }
+
+// The way out passes through (1, 0), and the way back from (2, 1) passes through (1, 1).
+test "a flick keeps its far cell if it comes back in one move, but can lose it in two" {
+  expect changed([(0, 0), (3, 1), (0, 0)], square) == Set.of([(0, 0), (1, 0), (2, 1), (3, 1)])
+  expect changed([(0, 0), (3, 1), (2, 1), (0, 0)], square)
+    == Set.of([(0, 0), (1, 0), (1, 1), (2, 1)])
+}
+
+test "going slowly back over a slanted stroke doubles its corners" {
+  out = [(0, 0), (1, 0), (1, 1), (2, 1), (2, 2), (3, 2)]
+  expect changed(out, square) == Set.of([(0, 0), (1, 1), (2, 2), (3, 2)])
+  expect changed(out + [(2, 2), (2, 1), (1, 1), (1, 0), (0, 0)], square) == Set.of(out)
+}
