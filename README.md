@@ -226,6 +226,7 @@ These hold for every grid, and for strokes of any length.
 - The path has no gaps, never turns through an L-shaped corner, and runs from the first sample's cell to the latest one's. Cells can still form an L where it meets itself or its images.
 - It has only cells of the walk. It passes through or beside each of them, unless the pointer just stepped out to that one and straight back.
 - A tremble anywhere in a walk leaves the path as a steady hand would draw it, unless its step out began a retracing or the next step is backward. Two steps onward and two back keep the far cell for good.
+- After one move out, of two or more cells, and one move back to the first cell, the path has just the cells of the walk out.
 - Only the path's last two cells and their images are ever taken back.
 
 **Lines**
@@ -261,7 +262,6 @@ The proofs cover calls that return. They were checked with Int and the demo's th
 
 ## What's only tested
 - How ties are broken: where two snapped ends are equally near, and which side a circle takes when it's dragged along one row or column.
-- That a pencil which goes out and straight back in two samples draws just the line between them. It's tried for lines of up to 13 cells.
 - Which of a line's steps are the longer ones, within the limits above.
 - That an ellipse has no doubled cells except at the tips of a thin one, and that turning its box on its side turns it. Both are tried on boxes of up to 40 cells each way.
 - That `value_at` is only asked about cells of the grid, and that a picture which gets each paint ends up the same as one that gets the finished change.

@@ -2,7 +2,7 @@
 
 part lines_lemmas
 
-import ./point { Point, has_no_gaps, is_in_box, touches }
+import ./point { Point, has_no_gaps, is_in_box, steps_between, touches }
 
 // Returns the points that are nearest to the true line, with both of its ends. Its first and last
 // steps are about half as long as the others, so that two joins in a row meet in a whole step.

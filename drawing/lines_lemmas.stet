@@ -176,7 +176,15 @@ proof fn sampled_is_straight(line: [Point], from: Point, to: Point) {
   }
 }
 
-proof fn joins_match(out: [Point], back: [Point], a: Point, b: Point) {
+pub proof fn join_moves_away(line: [Point], from: Point, to: Point) {
+  require is_join(line, from, to), from != to
+  claim every i in 0..line.size { steps_between(from, line[i]) == i } by {
+    partway_is_between(line[i].x, from.x, to.x, i, line.size - 1)
+    partway_is_between(line[i].y, from.y, to.y, i, line.size - 1)
+  }
+}
+
+pub proof fn joins_match(out: [Point], back: [Point], a: Point, b: Point) {
   require is_join(out, a, b), is_join(back, b, a)
   claim back == out.reversed()
 

@@ -7,6 +7,9 @@ pub spec fn touches(a: Point, b: Point) -> Bool {
   a != b and -1 <= a.x - b.x <= 1 and -1 <= a.y - b.y <= 1
 }
 
+// How many steps, straight or diagonal, it takes to get from one point to another.
+pub spec fn steps_between(a: Point, b: Point) -> Int { max((a.x - b.x).abs(), (a.y - b.y).abs()) }
+
 pub spec fn has_no_gaps(path: [Point]) -> Bool {
   every i in 1..path.size { touches(path[i - 1], path[i]) }
 }

@@ -3,7 +3,8 @@
 
 part tidying_laws
 
-import ./point { Point }
+import ./lines
+import ./point { Point, steps_between }
 
 // The path for a walk, which is each point that the pointer stepped through, in order.
 pub spec fn tidied(walk: [Point]) -> [Point] { without_corners(without_trembles(walk)) }

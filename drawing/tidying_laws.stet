@@ -61,6 +61,51 @@ pub proof fn loses_no_part_of_the_walk(walk: [Point]) {
   corners_leave_a_neighbor(without_trembles(walk))
 }
 
+// One move out, of two or more cells, and one move back to the start draw just the line between.
+pub proof fn flick_draws_just_its_line(out: [Point], back: [Point], start: Point, far: Point) {
+  require lines.is_join(out, start, far), lines.is_join(back, far, start)
+  require steps_between(start, far) >= 2
+
+  spec walk = out + back[1..]
+  claim every point: Point { tidied(walk).has(point) == out.has(point) }
+
+  turn = out.size - 1
+  lines.joins_match(out, back, start, far)
+  lines.join_moves_away(out, start, far)
+  prove every i in 0..walk.size { walk[i] == out[turn - (turn - i).abs()] }
+  prove every i in 0..walk.size { steps_between(start, walk[i]) == turn - (turn - i).abs() }
+  retracing_is_kept(walk, 1)
+  keeps_all_without_an_l(walk)
+}
+
+// Nothing is left out of a walk that only ever steps straight back as it's retracing.
+proof fn retracing_is_kept(walk: [Point], at: Int) {
+  require 1 <= at <= walk.size
+  require every i in 0..walk.size {
+    if is_spur(walk, i) { 2 <= i < walk.size - 2 and walk[i - 2] == walk[i + 2] }
+  }
+
+  claim with_meant_steps(walk[..at], walk[at..]) == walk
+
+  decreases walk.size - at
+
+  if at == walk.size { return }
+  if is_spur(walk, at) {
+    retracing_is_kept(walk, at + 2)
+    prove walk[..at] + walk[at..][..2] == walk[..at + 2]
+  } else {
+    retracing_is_kept(walk, at + 1)
+    prove walk[..at] + [walk[at]] == walk[..at + 1]
+  }
+}
+
+proof fn keeps_all_without_an_l(path: [Point]) {
+  require every i in 2..path.size { not is_l_shaped(path[i - 2], path[i - 1], path[i]) }
+  claim without_corners(path) == path
+
+  if path.size > 0 { keeps_all_without_an_l(path[..path.size - 1]) }
+}
+
 // Whether a path has a point, or one that shares an edge with it.
 spec fn passes(path: [Point], point: Point) -> Bool {
   any other in path { (other.x - point.x).abs() + (other.y - point.y).abs() <= 1 }
