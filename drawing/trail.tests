@@ -69,3 +69,8 @@ test "a trail stays within a cell of the pointer, or of where it trembled from" 
     expect passes_by(points, cell) or (is_out_and_back and passes_by(points, cells[i - 1]))
   }
 }
+
+fn has_a_fixed_size<T: Plain>(_: T) -> Bool { true }
+
+// This only builds while a trail owns no memory, so that no stroke can make it grow.
+expect has_a_fixed_size(Trail.new(at(0, 0)))
