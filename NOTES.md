@@ -20,6 +20,7 @@ None.
 14. A second ink never changes which cells are covered, and each cell finishes with the ink that its preview showed.
 15. A stroke or a fill gives back the earlier values that it read, whatever has been painted since.
 16. If I run several strokes at once as README.md shows, a canceled one leaves nothing, and undoing the latest finished one gives back the picture from just before it was applied.
+17. However long I keep the pencil down, its memory doesn't grow with my samples or the distance that I've traveled. It may go with the cells that it covers, and with its longest single move.
 
 ## Other rules that a user would notice
 - A corner is a turn in the pencil's own path. Where a stroke crosses or retraces itself, or meets its mirror image or its wrapped self, cells can still form an L, and they're all kept.

@@ -57,9 +57,11 @@ A `Sample { x, y, shift, alt }` is measured in cells, so divide screen positions
 | `width`, `height` | Its size in cells, from 1 to 2^28. |
 | `mirror_x`, `mirror_y` | The left and right halves, or the top and bottom ones, mirror each other. |
 | `wrap_x`, `wrap_y` | What leaves at one side comes back at the other. Otherwise it's clipped. Pass the pointer's real position, and don't wrap it yourself. |
-| `margin` | How far outside the grid a sample may be: 65,536 cells unless you set it. A sample takes time and memory in proportion to the length that it draws, so this keeps a wild one from stalling you. A pencil keeps about 16 bytes for each cell that it passes, even off the grid, until its stroke ends, so set a small margin if you don't trust the samples. |
+| `margin` | How far outside the grid a sample may be: 65,536 cells unless you set it. A sample takes time and memory in proportion to the length that it draws, so this keeps a wild one from stalling you. |
 
 `add` fails with `OutOfReach` for a sample that's beyond the margin or isn't a number. The stroke is unchanged, and can go on.
+
+A pencil's memory goes with the cells that it covers, and with its longest single move, which takes about 32 bytes a cell, even off the grid. It doesn't grow with the number of samples, or with how far the pointer has traveled in all. On 32 by 32, a program that gives it 1,000 moves right across the default margin takes about 5 MB.
 
 ## Filling an area
 A `Fill` is used like a `Stroke`, and has the same `preview`, `ink_at`, `finish` and `cancel`. Its `add` also takes a function that says whether a cell's value matches the seed's.
@@ -267,6 +269,7 @@ The proofs cover calls that return. They were checked with Int and the demo's th
 - That `value_at` is only asked about cells of the grid, and that a picture which gets each paint ends up the same as one that gets the finished change.
 - That cancel and undo are right with [several strokes at once](#several-strokes-at-once). That example is [demo/fingers.stet](demo/fingers.stet), and it's tried on generated mixes of three fingers, a fill and undo.
 - That a stroke with two inks covers the very cells that it would with one, even where the proofs leave a choice.
+- That a pencil's memory doesn't grow as the pointer travels. It's measured on scribbles of up to a million samples, and on moves across the default margin, on and off the grid, wrapped or not.
 - That a fill reads nothing while the pointer stays in its area, and otherwise, without Shift, only the area and the cells around it, stopping at the limit.
 - That a program which imports the package passes `stet prove`, with eleven cell types.
 - What an `OutOfReach` or a `TooLarge` holds and says, and the default limit.

@@ -57,7 +57,8 @@ pub type Stroke<T: Owned + Copy> {
   tool: Tool,
   overlay: Overlay<T>,
   start: Point? = none,                            // Where the first sample was.
-  trail: Trail? = none,                            // Where a pencil has been.
+  trail: Trail? = none,                            // Where a pencil has got to.
+  settling: List<Point> = [],                      // Room for the points that one move settles.
   shape: ProofOnly<List<Point>> = proof_only([]),  // The latest line or ellipse.
 }
   // A plain claim on a generic type would have to be proved again by each importer, for its own
@@ -199,9 +200,9 @@ fn Stroke.draw_freehand(edit self, to: Point, value_at: fn(Cell) -> T) -> List<P
   claim remembers(old @overlay, @overlay, value_at)
 
   var trail = @trail.take() else Trail.new(to)
-  already_settled = trail.settled().size
-  trail.extend(to)
-  paints = @overlay.update(trail.settled()[already_settled..], trail.draft(), value_at)
+  @settling.clear()
+  trail.extend(to, edit @settling)
+  paints = @overlay.update(@settling, trail.draft(), value_at)
   @trail = trail
   paints
 }

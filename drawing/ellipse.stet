@@ -36,8 +36,9 @@ fn quarter(width: Int, height: Int) -> List<Point> {
   claim is_arc(result, width, height)
 
   middle = Point { x: (width - 1) / 2, y: (height - 1) / 2 }
-  var trail = Trail.new(Point { x: middle.x, y: 0 })
+  var trail = Trail.new(Point { x: middle.x, y: 0 }), settled = List<Point>()
   for y in 0..middle.y + 1 {
+    invariant settled == trail.settled()
     invariant trail.walk[0] == Point { x: middle.x, y: 0 } and all_on_arc(trail.walk, width, height)
     invariant trail.pointer().y == max(y - 1, 0) and is_on_arc(trail.pointer(), width, height)
 
@@ -54,15 +55,16 @@ fn quarter(width: Int, height: Int) -> List<Point> {
     proof row_is_on_arc(x, above, y, width, height)
     if y > 0 and x < above {
       spec before = trail.walk
-      trail.extend(Point { x: above - 1, y })
+      trail.extend(Point { x: above - 1, y }, edit settled)
       proof walk_stays_on_arc(before, trail.walk, trail.pointer(), width, height)
     }
 
-    trail.extend(Point { x, y })
+    trail.extend(Point { x, y }, edit settled)
   }
 
   proof tidying.draws_only_where_it_went(trail.walk)
-  trail.points()
+  prove settled + trail.draft() == trail.points()
+  settled + trail.draft()
 }
 
 // Whether the middle of a cell is in the ellipse that touches the outer edges of a box. Distances

@@ -7,21 +7,25 @@ import ./point { Point, has_no_gaps, touches }
 import ./tidying { Progress, is_l_shaped, next_to_last, progress, tidied, without_corners }
 
 // The pointer's latest step isn't kept until the next one shows that it was meant, so a tremble
-// has nothing to undo. Of the kept points, only the tip can still be taken back. Removing a corner
-// leaves a diagonal step, and that can't be an arm of another corner.
+// has nothing to undo. Points are handed to the caller as they settle, so a trail has a fixed size.
 pub type Trail {
-  pub readonly kept: List<Point>,
+  kept: Kept,
   came_from: Point?,  // Where the step to the tip began, even if that was removed as a corner.
   latest: Move,
   pub readonly walk: ProofOnly<List<Point>>,  // Every point that the pointer has stepped through.
 }
-  claim @kept.size >= 1 and has_no_gaps(@kept) and has_no_corners(@kept)
+  claim has_no_gaps(@kept.points) and has_no_corners(@kept.points)
   claim match @latest {
     :start => @came_from is none
     :step(point) | :tremble(point) => touches(@tip(), point) and point != @came_from
   }
   claim @walk.last() == (if @latest is :step(point) { point } else { @tip() })
-  claim is_at(progress(@walk), @kept, @came_from, @latest)
+  claim is_at(progress(@walk), @kept.points, @came_from, @latest)
+
+// The points that are kept, of which only the last two are stored. Only the tip can still be taken
+// back. Removing a corner leaves a diagonal step, and that can't be an arm of another corner.
+type Kept { before_tip: Point?, tip: Point, points: ProofOnly<List<Point>> }
+  claim @points.last() == @tip and next_to_last(@points) == @before_tip
 
 // What the pointer did last: nothing yet, a step from the tip to a point, or that and back again.
 type Move = start | step(Point) | tremble(Point)
@@ -30,22 +34,24 @@ pub fn Trail.new(start: Point) -> Trail {
   claim result.points() == [start] and result.pointer() == start
   claim result.walk == [start]
 
-  Trail { kept: [start], came_from: none, latest: :start, walk: proof_only([start]) }
+  kept = Kept { before_tip: none, tip: start, points: proof_only([start]) }
+  Trail { kept, came_from: none, latest: :start, walk: proof_only([start]) }
 }
 
-fn Trail.tip(self) -> Point { @kept[@kept.size - 1] }
+fn Trail.tip(self) -> Point { @kept.tip }
 
 pub fn Trail.pointer(self) -> Point {
   if @latest is :step(point) { point } else { @tip() }
 }
 
 // The path as it stands.
-pub fn Trail.points(self) -> List<Point> {
+pub spec fn Trail.points(self) -> [Point] {
   claim has_no_gaps(result) and has_no_corners(result)
   claim result.last() == @pointer()
   claim result == tidied(@walk)
 
   proof @is_tidied()
+
   @settled() + @draft()
 }
 
@@ -56,35 +62,37 @@ pub proof fn Trail.is_tidied(self) {
 }
 
 // The start of the path, which stays whatever the pointer does next.
-pub fn Trail.settled(self) -> [Point] { @kept[..@kept.size - 1] }
+pub spec fn Trail.settled(self) -> [Point] { @kept.points[..@kept.points.size - 1] }
 
 // The rest of the path, which is one or two points that can still be taken back.
 pub fn Trail.draft(self) -> List<Point> {
   claim 1 <= result.size <= 2
 
   :step(point) = @latest else return [@tip()]
-  if turns_at_tip(@kept, point) { [point] } else { [@tip(), point] }
+  if @kept.turns_at_tip(point) { [point] } else { [@tip(), point] }
 }
 
-// Follows the pointer in a straight line.
-pub fn Trail.extend(edit self, to: Point) {
+// Follows the pointer in a straight line, and adds the points that settle on the way to `settling`.
+pub fn Trail.extend(edit self, to: Point, edit settling: List<Point>) {
   claim @pointer() == to
-  claim continues(old @kept, @kept) and @kept[0] == old @kept[0]
+  claim grow_alike((old self).settled(), @settled(), old settling, settling)
+  claim @kept.points[0] == old @kept.points[0]
   claim walks_on(old @walk, @walk, to)
 
   path = lines.join(@pointer(), to)
   for i in 1..path.size {
     invariant @pointer() == path[i - 1]
-    invariant continues(old @kept, @kept) and @kept[0] == old @kept[0]
+    invariant grow_alike((old self).settled(), @settled(), old settling, settling)
+    invariant @kept.points[0] == old @kept.points[0]
 
     // Each point of the join is a step of its own, as if the pointer had moved slowly.
     invariant @walk == old @walk + path[1..i]
 
-    @step(path[i])
+    @step(path[i], edit settling)
   }
 }
 
-fn Trail.step(edit self, next: Point) {
+fn Trail.step(edit self, next: Point, edit settling: List<Point>) {
   proved require touches(@pointer(), next)
   claim @walk == old @walk + [next]
 
@@ -99,7 +107,7 @@ fn Trail.step(edit self, next: Point) {
 
     :step(point) => {
       @came_from = @tip()
-      keep(edit @kept, point)
+      @kept.add(point, edit settling)
       proof tidying.one_more(meant, point)
     }
 
@@ -107,8 +115,8 @@ fn Trail.step(edit self, next: Point) {
     :tremble(far) if next == @came_from => {
       here = @tip()
       @came_from = far
-      keep(edit @kept, far)
-      keep(edit @kept, here)
+      @kept.add(far, edit settling)
+      @kept.add(here, edit settling)
       proof tidying.one_more(meant, far)
       proof tidying.one_more(meant + [far], here)
       prove meant + [far] + [here] == meant + progress(@walk).undecided
@@ -121,13 +129,22 @@ fn Trail.step(edit self, next: Point) {
   @walk = proof_only(@walk + [next])
 }
 
-// Adds a point that's next to the tip. It takes the tip's place if that would be a corner.
-fn keep(edit points: List<Point>, next: Point) {
-  if turns_at_tip(points, next) { points[points.size - 1] = next } else { points.push(next) }
+// Adds a point that's next to the tip. It takes the tip's place if that would be a corner, and
+// otherwise the tip settles.
+fn Kept.add(edit self, next: Point, edit settling: List<Point>) {
+  if @turns_at_tip(next) {
+    @points = proof_only(@points[..@points.size - 1] + [next])
+  } else {
+    settling.push(@tip)
+    @before_tip = @tip
+    @points = proof_only(@points + [next])
+  }
+
+  @tip = next
 }
 
-fn turns_at_tip(points: [Point], next: Point) -> Bool {
-  points.size >= 2 and is_corner(points[points.size - 2], points[points.size - 1], next)
+fn Kept.turns_at_tip(self, next: Point) -> Bool {
+  @before_tip is some(before) and is_corner(before, @tip, next)
 }
 
 fn is_corner(before: Point, middle: Point, after: Point) -> Bool {
@@ -159,7 +176,12 @@ pub spec fn walks_on(earlier: [Point], later: [Point], to: Point) -> Bool {
   earlier.is_prefix_of(later) and lines.is_join(later[earlier.size - 1..], from, to)
 }
 
-// Whether a later path has kept all of an earlier one, except perhaps its tip.
-pub spec fn continues(earlier: [Point], later: [Point]) -> Bool {
-  later.size >= earlier.size and every i in 0..earlier.size - 1 { later[i] == earlier[i] }
+// Whether a path and a list have both kept all that they had, and gained the same points.
+pub spec fn grow_alike(
+  path: [Point],
+  later_path: [Point],
+  list: [Point],
+  later_list: [Point],
+) -> Bool {
+  list.is_prefix_of(later_list) and later_path == path + later_list[list.size..]
 }

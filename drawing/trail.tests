@@ -1,9 +1,9 @@
 import ./pictures { Near, at, picture }
 
 fn through(points: [Point]) -> List<Point> {
-  var trail = Trail.new(points[0])
-  for point in points { trail.extend(point) }
-  trail.points()
+  var trail = Trail.new(points[0]), settled = List<Point>()
+  for point in points { trail.extend(point, edit settled) }
+  settled + trail.draft()
 }
 
 expect through([at(1, 1), at(1, 1)]) == [at(1, 1)]

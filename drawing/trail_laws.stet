@@ -12,14 +12,17 @@ pub fn tremble_leaves_no_trace(trail: Trail, stray: Point, next: Point) -> Bool 
   claim result
 
   var steady = copy trail, shaky = copy trail
-  shaky.step(stray)
-  shaky.step(trail.pointer())
-  if shaky.points() != steady.points() { return false }
+  var steady_settled = List<Point>(), shaky_settled = List<Point>()
+  shaky.step(stray, edit shaky_settled)
+  shaky.step(trail.pointer(), edit shaky_settled)
+  if shaky_settled + shaky.draft() != steady.draft() { return false }
   if next == trail.behind() { return true }
 
-  steady.step(next)
-  shaky.step(next)
-  shaky.kept == steady.kept
+  steady.step(next, edit steady_settled)
+  shaky.step(next, edit shaky_settled)
+  shaky_settled == steady_settled
+    and shaky.kept.before_tip == steady.kept.before_tip
+    and shaky.kept.tip == steady.kept.tip
     and shaky.came_from == steady.came_from
     and shaky.latest == steady.latest
 }
@@ -30,12 +33,12 @@ pub fn retracing_keeps_the_far_point(trail: Trail, near: Point, far: Point) -> B
   proved require near != trail.behind() and far != trail.pointer()
   claim result
 
-  var retraced = copy trail
-  retraced.step(near)
-  retraced.step(far)
-  retraced.step(near)
-  retraced.step(trail.pointer())
-  retraced.settled().last() == far
+  var retraced = copy trail, settled = List<Point>()
+  retraced.step(near, edit settled)
+  retraced.step(far, edit settled)
+  retraced.step(near, edit settled)
+  retraced.step(trail.pointer(), edit settled)
+  settled.last() == far
 }
 
 // Where the pointer came from, with trembles left out.

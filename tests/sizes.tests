@@ -84,3 +84,12 @@ test "a tap covers a blank grid of 1,024 by 1,024, but not one cell more" {
   var longer = Fill<Char>.new(Grid { width: 1_048_577, height: 1, wrap_y: true }, 'o')
   expect longer.add(tap, _ => '.', is_equal) fails TooLarge { .. }
 }
+
+test "a pencil that has come a long way still takes back its trembles and corners" {
+  set_time_limit(120s)
+  wild = List.filled_by(100, i => over(if i % 2 == 0 { 65_000 } else { -65_000 }, 0))
+  ending = [over(-1, 2), over(1, 2), over(1, 3), over(1, 2), over(1, 3), over(3, 3)]
+  row = List.filled_by(32, x => Cell { x, y: 0 })
+  expect covered(Grid { width: 32, height: 32 }, :pencil, wild + ending)
+    == Set.of(row + [(0, 2), (1, 3), (2, 3), (3, 3)].map(((x, y)) => Cell { x, y }))
+}
