@@ -13,7 +13,7 @@ None.
 7. An ellipse is closed, fills its box, and looks the same from each side.
 8. A tremble leaves no trace: I get the stroke that a steady hand would have drawn, unless the tremble is part of a retracing. No cell older than the path's latest two is taken back, and where these two rules meet, that one wins.
 9. A stroke of one move out, of two or more cells, and one move back to its first cell, draws just the line between.
-10. My choice of cell type never stops my program's release.
+10. My choice of cell type, among those that own their data and can be copied, never stops my program's release.
 11. A fill covers exactly its area and that area's mirror images. It leaves no hole, and with no key down the area never leaks through a closed outline, even at a diagonal step.
 12. A fill's finished change is what its preview showed, with each cell once and its earlier value. Canceling gives me my picture back, if nothing else has painted it.
 13. On one grid, with the same two inks, a cell gets the same ink whatever the tool, wherever my stroke began and whichever way it went. So separate strokes always line up.

@@ -1,5 +1,7 @@
 # pixeltools
-A Stet package that turns pointer movement into tidy cells on a coarse grid, for icon editors, cross-stitch charts and tile maps. It has a pencil that takes back doubled corners and trembles, lines with even steps, balanced ellipses and a fill, with optional mirroring, wraparound and shading in two inks. You keep the picture, and its cells can hold any type that can be copied.
+A Stet package that turns pointer movement into tidy cells on a coarse grid, for icon editors, cross-stitch charts and tile maps. It has a pencil that takes back doubled corners and trembles, lines with even steps, balanced ellipses and a fill, with optional mirroring, wraparound and shading in two inks. You keep the picture, and choose the type of its cells.
+
+Cells can hold any type that owns its data and can be copied (`Owned + Copy`), such as numbers, `Bool`, `Char` and `Text`, and optionals, lists, records and variants of those. They can't hold a borrow (`Str`, `[T]` or `read T`), even in a field, or a `unique` type. Use `Text` for `Str`, and `List<T>` for `[T]`.
 
 ## Using it
 Add it to your project with `stet add PATH/TO/THIS/FOLDER local/pixeltools`. Then make a `Stroke` when the pointer goes down, `add` each sample, and `finish` it when the pointer comes up.
@@ -271,7 +273,7 @@ The proofs cover calls that return. They were checked with Int and the demo's th
 - That a stroke with two inks covers the very cells that it would with one, even where the proofs leave a choice.
 - That a pencil's memory doesn't grow as the pointer travels. It's measured on scribbles of up to a million samples, and on moves across the default margin, on and off the grid, wrapped or not.
 - That a fill reads nothing while the pointer stays in its area, and otherwise, without Shift, only the area and the cells around it, stopping at the limit.
-- That a program which imports the package passes `stet prove`, with eleven cell types.
+- That a program which imports the package passes `stet prove`, with eleven cell types, and that a borrowed or `unique` one is refused.
 - What an `OutOfReach` or a `TooLarge` holds and says, and the default limit.
 - That calls return, on strokes across the default margin, on short ones in the far corners of the largest grid, and on fills up to the default limit. No test draws right across that grid, which would take some 40 GB.
 

@@ -1,7 +1,8 @@
 // Turns pointer movement into tidy cells on a coarse grid.
 //
 // Make a Stroke or a Fill when the pointer goes down, add each sample to it, and finish it when the
-// pointer comes up. The caller keeps the picture, and its cells may hold values of any type.
+// pointer comes up. The caller keeps the picture, and its cells may hold values of any type that
+// owns its data and can be copied.
 
 pub module
 

@@ -3,7 +3,7 @@
 import math { tau }
 import pixeltools { Cell, Change, Fill, Grid, Paint, Sample, Stroke, Tool }
 
-// The package doesn't look at cell values, so they can be of any type.
+// The package doesn't look at cell values, so they can be of a type of our own.
 table Thread | symbol: Str {
   bare       | ". "
   black      | "# "

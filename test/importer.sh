@@ -1,6 +1,6 @@
 #!/bin/sh
 # A program that imports the package has to pass `stet prove`, or it can't be released. That must
-# hold whatever its cells are, and however it reads them.
+# hold for any cells that own their data and can be copied, however it reads them.
 set -eu
 
 package=$PWD
@@ -73,3 +73,19 @@ if grep -E '^deps/local.pixeltools/(pixeltools|drawing/(overlay|fill|area.*))\.s
   echo "An importer has to prove those claims again for each cell type."
   exit 1
 fi
+
+# The README says which types don't build.
+for cell in 'Str' '[Int]' 'Label' 'Ticket'; do
+  cat > src/main.stet <<END
+import local/pixeltools { Stroke }
+
+data Label { name: Str }
+unique type Ticket { number: Int }
+
+fn size(stroke: Stroke<$cell>) -> Int { stroke.preview().size }
+
+fn main() {}
+END
+  stet check > verdict.txt 2>&1 || true
+  grep -q unmet-trait verdict.txt || { echo "$cell should be refused."; cat verdict.txt; exit 1; }
+done

@@ -77,6 +77,14 @@ expect "{OutOfReach { x: 9.5, y: 0.0, margin: 2 }}"
 
 expect Stroke<Text>.new(small, :pencil, "red").finish().is_empty()
 
+test "cells can hold owned text" {
+  picture: List<Text> = ["blank", "blank", "blank"]
+  var stroke = Stroke<Text>.new(Grid { width: 3, height: 1 }, :pencil, "red")
+  for x in 0..2 { _ = stroke.add(over(x, 0), cell => picture[cell.x]) }
+  expect stroke.finish()
+    == [0, 1].map(x => Change<Text> { cell: Cell { x, y: 0 }, before: "blank", after: "red" })
+}
+
 test "a hand that trembles across a cell's edge doesn't keep the corner" {
   trembling = [over(0, 0), over(1, 0), over(0, 0), over(1, 0), over(0, 0)][..each(2..=5)]
   expect drawn(small, :pencil, trembling + [over(1, 1)]) == "#...\n.#..\n...."
