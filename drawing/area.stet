@@ -38,6 +38,7 @@ fn all_matching(grid: Grid, seed: Cell, is_match: fn(Cell) -> Bool) -> Set<Cell>
 
   var area = Set.of([seed])
   for y in 0..grid.height {
+    // The rows above have been searched.
     invariant every cell: Cell {
       area.has(cell) == (cell == seed or (is_on(grid, cell) and cell.y < y and is_match(cell)))
     }

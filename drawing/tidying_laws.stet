@@ -72,7 +72,9 @@ pub proof fn flick_draws_just_its_line(out: [Point], back: [Point], start: Point
   turn = out.size - 1
   lines.joins_match(out, back, start, far)
   lines.join_moves_away(out, start, far)
-  prove every i in 0..walk.size { walk[i] == out[turn - (turn - i).abs()] }
+
+  // Each step leads further from the start, or after the turn, nearer. So there's just the one
+  // spur, and no L.
   prove every i in 0..walk.size { steps_between(start, walk[i]) == turn - (turn - i).abs() }
   retracing_is_kept(walk, 1)
   keeps_all_without_an_l(walk)
@@ -90,13 +92,7 @@ proof fn retracing_is_kept(walk: [Point], at: Int) {
   decreases walk.size - at
 
   if at == walk.size { return }
-  if is_spur(walk, at) {
-    retracing_is_kept(walk, at + 2)
-    prove walk[..at] + walk[at..][..2] == walk[..at + 2]
-  } else {
-    retracing_is_kept(walk, at + 1)
-    prove walk[..at] + [walk[at]] == walk[..at + 1]
-  }
+  if is_spur(walk, at) { retracing_is_kept(walk, at + 2) } else { retracing_is_kept(walk, at + 1) }
 }
 
 proof fn keeps_all_without_an_l(path: [Point]) {
