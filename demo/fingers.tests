@@ -1,4 +1,5 @@
 import pixeltools { Fill, Tool }
+import /tests/samples { over }
 
 // One finger has drawn `a` from (0, 0) to (3, 0), and another `b` from (4, 0) to (1, 0).
 fn with_two_fingers_down(first_to_move: Int) -> Canvas {
@@ -48,8 +49,6 @@ type Action =
   | pour(Position, Position)
   | finish_fill
   | undo
-
-fn over(x: Int, y: Int) -> Sample { Sample { x: F64(x) + 0.5, y: F64(y) + 0.5 } }
 
 fn with_changes(picture: Str, changes: [Change<Char>]) -> Text {
   var rows = picture.lines().map(row => row.char_list())

@@ -1,12 +1,11 @@
 // A pencil's memory mustn't grow with its samples, or with how far the pointer has traveled.
 
-import pixeltools { Cell, Grid, Sample, Stroke }
+import pixeltools { Cell, Grid, Stroke }
 import random
 import unix
+import /tests/samples { over }
 
 const icon = Grid { width: 32, height: 32 }
-
-fn over(x: Int, y: Int) -> Sample { Sample { x: F64(x) + 0.5, y: F64(y) + 0.5 } }
 
 // The most memory that this program has held so far.
 fn peak_bytes() -> Int {

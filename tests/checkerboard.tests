@@ -1,5 +1,6 @@
 import pixeltools { Cell, Change, Fill, Grid, Paint, Sample, Stroke, Tool, TooLarge }
-import ./sheet { Sheet, over }
+import ./samples { over, with_shift }
+import ./sheet { Sheet }
 
 const box = Grid { width: 7, height: 5 }
 
@@ -107,6 +108,6 @@ test "a checkered fill has a limit too" {
   expect sheet.pour(edit fill, over(3, 2)) fails TooLarge { limit: 14 }
 
   var longer = Fill<Char>.checkered(Grid { width: 1_048_577, height: 1 }, 'a', 'b')
-  everywhere = Sample { ..over(0, 0), shift: true }
+  everywhere = with_shift(0, 0)
   expect sheet.pour(edit longer, everywhere) fails TooLarge { limit: 1_048_576 }
 }

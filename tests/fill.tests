@@ -1,12 +1,10 @@
 import pixeltools { Cell, Change, Fill, Grid, OutOfReach, Paint, Sample, TooLarge }
-import ./sheet { Sheet, over }
+import ./samples { over, with_alt, with_both_keys, with_shift }
+import ./sheet { Sheet }
 
 const box = Grid { width: 7, height: 5 }
 const ellipse = ".#####.\n#.....#\n#.....#\n#.....#\n.#####."
 const colored_in = ".#####.\n#ooooo#\n#ooooo#\n#ooooo#\n.#####."
-
-fn with_alt(x: Int, y: Int) -> Sample { Sample { ..over(x, y), alt: true } }
-fn with_shift(x: Int, y: Int) -> Sample { Sample { ..over(x, y), shift: true } }
 
 // The picture after a fill with 'o' has had some samples.
 fn filled(samples: [Sample], grid: Grid = box, picture: Str = ellipse) -> Text {
@@ -35,7 +33,7 @@ test "a tap colors in an outline, and doesn't leak at its diagonal steps" {
 test "Alt spreads through corners, and Shift takes every match" {
   expect filled([over(3, 0)]) == ".ooooo.\n#.....#\n#.....#\n#.....#\n.#####."
   expect filled([with_alt(3, 0)]) == ellipse.replace("#", "o")
-  tap = each(with_shift(0, 0), with_alt(3, 2), Sample { ..with_shift(0, 0), alt: true })
+  tap = each(with_shift(0, 0), with_alt(3, 2), with_both_keys(0, 0))
   expect filled([tap]) == ellipse.replace(".", "o")
 }
 
@@ -108,7 +106,7 @@ test "a tolerance is measured from the seed, which stays while the pointer is in
 test "Alt is a change of keys even while Shift is down" {
   var fill = Fill<Int>.new(row, 99)
   expect on_ramp(edit fill, with_shift(0, 0)) == [(0, 99), (1, 99)]
-  expect on_ramp(edit fill, Sample { ..with_shift(1, 0), alt: true }) == [(2, 99)]
+  expect on_ramp(edit fill, with_both_keys(1, 0)) == [(2, 99)]
 }
 
 test "`matches` is given a cell's value, and then the seed's" {

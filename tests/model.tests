@@ -1,7 +1,8 @@
 // Generated strokes, compared with plain versions that share no code with the package.
 
 import pixeltools { Cell, Change, Fill, Grid, Paint, Sample, Stroke, Tool, TooLarge }
-import ./sheet { Sheet, drawn, over }
+import ./samples { along, over }
+import ./sheet { Sheet, drawn }
 
 // Grids are small, so that strokes often cross themselves, their images and the edges.
 type Small = Int where 1 <= it <= 7
@@ -22,7 +23,7 @@ fn Setup.grid(self) -> Grid {
   }
 }
 
-fn Move.sample(self) -> Sample { Sample { ..over(@x, @y), shift: @shift, alt: @alt } }
+fn Move.sample(self) -> Sample { over(@x, @y, @shift, @alt) }
 
 fn all_cells(grid: Grid) -> List<Cell> {
   List.filled_by(grid.width * grid.height, i => Cell { x: i % grid.width, y: i / grid.width })
@@ -99,7 +100,7 @@ test "a slow pencil draws its path without the trembles and corners" (
     path.push((x + dx, y + dy))
   }
 
-  expect drawn(grid, :pencil, path.map(((x, y)) => over(x, y))) == penciled(grid, path)
+  expect drawn(grid, :pencil, along(path)) == penciled(grid, path)
 }
 
 // Generated paths seldom step back several times in a row, but these do it in every way.
@@ -107,7 +108,7 @@ test "every short scribble among six cells is drawn without its trembles and cor
   grid = Grid { width: 3, height: 2 }
   var paths: List<List<(Int, Int)>> = [[(0, 0)], [(1, 0)]]
   while paths.pop() is some(path) {
-    expect drawn(grid, :pencil, path.map(((x, y)) => over(x, y))) == penciled(grid, path)
+    expect drawn(grid, :pencil, along(path)) == penciled(grid, path)
     if path.size == 7 { continue }
     for cell in all_cells(grid) {
       (dx, dy) = distance(path[path.size - 1], (cell.x, cell.y))
@@ -290,7 +291,7 @@ test "a fill covers the area that a plain search finds, whether or not it's pain
     // Only cells of the grid may be read, and not those that might show the preview.
     covered = with_images(grid, area)
     paints: List<Paint<Int>>? = fill.add(
-      Sample { ..over(pour.x, pour.y), shift: pour.shift, alt: pour.alt },
+      over(pour.x, pour.y, pour.shift, pour.alt),
       cell => {
         expect may_read and original.has(cell) and not covered.has(cell)
         if is_painted { picture[cell] } else { original[cell] }

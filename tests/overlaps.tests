@@ -2,7 +2,8 @@
 // demo/fingers.tests has the way to run several at once.
 
 import pixeltools { Fill, Grid }
-import ./sheet { Sheet, over }
+import ./samples { over }
+import ./sheet { Sheet }
 
 const row = Grid { width: 5, height: 1 }
 

@@ -1,5 +1,6 @@
 import pixeltools { Cell, Change, Grid, OutOfReach, Sample, Stroke }
-import ./sheet { Sheet, drawn, over }
+import ./samples { over }
+import ./sheet { Sheet, drawn }
 
 const small = Grid { width: 4, height: 3 }
 

@@ -1,5 +1,6 @@
-import pixeltools { Grid, Sample, Tool }
-import ./sheet { Sheet, drawn, over }
+import pixeltools { Grid, Tool }
+import ./samples { over, with_alt, with_both_keys, with_shift }
+import ./sheet { Sheet, drawn }
 
 const wide = Grid { width: 8, height: 3 }
 
@@ -16,19 +17,19 @@ test "a line ends under the pointer, and erases its last preview" {
 }
 
 test "Shift snaps a line for as long as it's held" {
-  snapping = [over(0, 0), Sample { ..over(6, 2), shift: true }]
+  snapping = [over(0, 0), with_shift(6, 2)]
   expect drawn(wide, :line, snapping) == """
     ##......
     ..##....
     ....##..
     """
 
-  released = [over(0, 0), Sample { ..over(6, 2), shift: true }, over(6, 2)]
+  released = [over(0, 0), with_shift(6, 2), over(6, 2)]
   expect drawn(wide, :line, released) == drawn(wide, :line, [over(0, 0), over(6, 2)])
 }
 
 test "a snapped line may end off the grid, and is then clipped" {
-  expect drawn(wide, :line, [over(0, 0), Sample { ..over(7, 2), shift: true }]) == """
+  expect drawn(wide, :line, [over(0, 0), with_shift(7, 2)]) == """
     ###.....
     ...###..
     ......##
@@ -58,16 +59,16 @@ test "an ellipse fills the box between the first sample and the last" {
 }
 
 test "Shift makes a circle, and Alt draws from the center" {
-  expect drawn(square, :ellipse, [over(4, 0), Sample { ..over(0, 1), shift: true }]) == circle
-  expect drawn(square, :ellipse, [over(0, 4), Sample { ..over(1, 0), shift: true }]) == circle
-  expect drawn(square, :ellipse, [over(2, 2), Sample { ..over(0, 4), alt: true }]) == circle
-  both = Sample { ..over(2, 0), shift: true, alt: true }
+  expect drawn(square, :ellipse, [over(4, 0), with_shift(0, 1)]) == circle
+  expect drawn(square, :ellipse, [over(0, 4), with_shift(1, 0)]) == circle
+  expect drawn(square, :ellipse, [over(2, 2), with_alt(0, 4)]) == circle
+  both = with_both_keys(2, 0)
   expect drawn(square, :ellipse, [over(2, 2), both]) == circle
 }
 
 test "a circle that's dragged along a row lies below it, and along a column, to its right" {
-  expect drawn(square, :ellipse, [over(4, 0), Sample { ..over(0, 0), shift: true }]) == circle
-  expect drawn(square, :ellipse, [over(0, 4), Sample { ..over(0, 0), shift: true }]) == circle
+  expect drawn(square, :ellipse, [over(4, 0), with_shift(0, 0)]) == circle
+  expect drawn(square, :ellipse, [over(0, 4), with_shift(0, 0)]) == circle
 }
 
 test "an ellipse wraps around the corners of a tile" {
@@ -83,6 +84,6 @@ test "an ellipse wraps around the corners of a tile" {
 }
 
 test "a tap draws one cell, with any tool and any keys" {
-  tap = Sample { ..over(1, 1), shift: each(false, true), alt: each(false, true) }
+  tap = over(1, 1, shift: each(false, true), alt: each(false, true))
   expect drawn(wide, each(Tool.all), [tap]) == "........\n.#......\n........"
 }

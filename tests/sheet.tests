@@ -49,9 +49,6 @@ pub fn Sheet.picture(self) -> Text {
   text
 }
 
-// A sample in the middle of a cell.
-pub fn over(x: Int, y: Int) -> Sample { Sample { x: F64(x) + 0.5, y: F64(y) + 0.5 } }
-
 pub fn drawn(grid: Grid, tool: Tool, samples: [Sample]) -> Text {
   var sheet = Sheet { grid }
   _ = sheet.drag(tool, '#', samples)

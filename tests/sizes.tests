@@ -1,7 +1,8 @@
 // The proofs cover calls that return. These show that calls do, on long strokes and huge grids.
 
 import pixeltools { Cell, Fill, Grid, Sample, Stroke, Tool, TooLarge }
-import ./sheet { Sheet, over }
+import ./samples { over, with_both_keys, with_shift }
+import ./sheet { Sheet }
 
 const largest = 1 << 28
 
@@ -19,8 +20,8 @@ test "a stroke in the furthest corners of the largest margin wraps to the same c
     ((0, 0), (11, 4)),
     ((largest - 1, largest - 1), (largest - 5, largest - 12)),
   ] {
-    near = [over(start.0, start.1), Sample { ..over(end.0, end.1), shift, alt }]
-    far = [over(start.0 + x, start.1 + y), Sample { ..over(end.0 + x, end.1 + y), shift, alt }]
+    near = [over(start.0, start.1), over(end.0, end.1, shift, alt)]
+    far = [over(start.0 + x, start.1 + y), over(end.0 + x, end.1 + y, shift, alt)]
     expect covered(grid, tool, near).size >= 11
     expect covered(grid, tool, far) == covered(grid, tool, near)
   }
@@ -30,7 +31,7 @@ test "a stroke in the furthest corners of the largest margin wraps to the same c
 test "each tool can be dragged right across the default margin" {
   set_time_limit(120s)
   grid = Grid { width: 4, height: 3, wrap_x: true, wrap_y: true }
-  end = Sample { ..over(65_539, 40_000), shift: true, alt: true }
+  end = with_both_keys(65_539, 40_000)
   expect covered(grid, each(Tool.all), [over(-65_536, -65_536), end]).size == 12
 }
 
@@ -56,7 +57,7 @@ test "a fill on the largest grid reads only its area and the cells around it, up
 
   expect reads < 1_048_576 + 100
 
-  everywhere = Sample { ..over(3, 2), shift: true }
+  everywhere = with_shift(3, 2)
   expect fill.add(everywhere, _ => panic("read"), is_equal) fails TooLarge { .. }
   expect fill.finish().size == 15
 }
@@ -76,7 +77,7 @@ test "a fill spreads around the corners of the largest grid" {
 
 test "a tap covers a blank grid of 1,024 by 1,024, but not one cell more" {
   set_time_limit(120s)
-  tap = Sample { ..over(500, 500), shift: each(false, true) }
+  tap = over(500, 500, shift: each(false, true))
   var fill = Fill<Char>.new(Grid { width: 1024, height: 1024 }, 'o')
   expect fill.add(tap, _ => '.', is_equal).size == 1_048_576
   expect fill.finish().size == 1_048_576

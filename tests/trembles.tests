@@ -1,14 +1,15 @@
 // A step out and straight back leaves no trace, unless the pointer goes on backward.
 
-import pixeltools { Cell, Grid, Paint, Stroke }
-import ./sheet { Sheet, over }
+import pixeltools { Cell, Grid, Paint }
+import ./samples { along, over }
+import ./sheet { Sheet }
 
 const plain = Grid { width: 6, height: 4 }
 
 // The cells of the finished change, after a pencil has moved through some cells.
 fn changed(path: [(Int, Int)], grid: Grid = plain) -> Set<(Int, Int)> {
   var sheet = Sheet { grid }
-  changes = sheet.drag(:pencil, '#', path.map(((x, y)) => over(x, y))).finish()
+  changes = sheet.drag(:pencil, '#', along(path)).finish()
   Set.of(changes.map(change => (change.cell.x, change.cell.y)))
 }
 
