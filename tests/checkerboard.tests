@@ -1,23 +1,16 @@
-import pixeltools { Cell, Change, Fill, Grid, Paint, Sample, Stroke, Tool, TooLarge }
+import pixeltools { Cell, Change, Fill, Grid, Paint, Stroke, TooLarge }
 import ./samples { over, with_shift }
-import ./sheet { Sheet }
+import ./sheet { Sheet, drawn }
 
 const box = Grid { width: 7, height: 5 }
-
-// The rows of a blank picture after a stroke with the inks a and b.
-fn shaded(grid: Grid, tool: Tool, samples: [Sample]) -> List<Text> {
-  var sheet = Sheet { grid }, stroke = Stroke<Char>.checkered(grid, tool, 'a', 'b')
-  for sample in samples { _ = sheet.follow(edit stroke, sample) }
-  sheet.picture().lines().map(row => copy row)
-}
 
 fn paint(x: Int, y: Int, value: Char) -> Paint<Char> { Paint { cell: Cell { x, y }, value } }
 
 test "a line's inks go by its cells, and not by where it began" {
-  expect shaded(box, :line, [over(0, 0), over(4, 0)])[0] == "ababa.."
-  expect shaded(box, :line, [over(4, 1), over(0, 1)])[1] == "babab.."
-  expect shaded(box, :line, [over(0, 0), over(3, 3)])
-    == ["a......", ".a.....", "..a....", "...a...", "......."]
+  expect drawn(box, :line, [over(0, 0), over(4, 0)], 'a', 'b').lines()[0] == "ababa.."
+  expect drawn(box, :line, [over(4, 1), over(0, 1)], 'a', 'b').lines()[1] == "babab.."
+  expect drawn(box, :line, [over(0, 0), over(3, 3)], 'a', 'b')
+    == "a......\n.a.....\n..a....\n...a...\n......."
 }
 
 test "a checkered pencil gives a corner its earlier value back" {
@@ -47,14 +40,14 @@ test "a preview that's drawn over the picture has the inks that it finishes with
 
 test "inks go by a cell's place after wrapping" {
   grid = Grid { width: 5, height: 1, wrap_x: true }
-  expect shaded(grid, :line, [over(3, 0), over(6, 0)]) == ["ab.ba"]
-  expect shaded(grid, :line, [over(-2, 0), over(1, 0)]) == ["ab.ba"]
+  expect drawn(grid, :line, [over(3, 0), over(6, 0)], 'a', 'b') == "ab.ba"
+  expect drawn(grid, :line, [over(-2, 0), over(1, 0)], 'a', 'b') == "ab.ba"
 }
 
 test "the same ink twice draws as one ink does" {
   var sheet = Sheet { grid: box }
-  var stroke = each(Stroke<Char>.checkered(box, :line, 'a', 'a'), Stroke<Char>.new(box, :line, 'a'))
-  for sample in [over(0, 0), over(4, 0)] { _ = sheet.follow(edit stroke, sample) }
+  second_ink: Char? = each('a', none)
+  stroke = sheet.drag(:line, 'a', [over(0, 0), over(4, 0)], second_ink)
   expect sheet.picture().lines()[0] == "aaaaa.."
   expect stroke.ink_at(Cell { x: 1, y: 0 }) == 'a'
 }
@@ -62,9 +55,11 @@ test "the same ink twice draws as one ink does" {
 // On an even size a checkerboard can't be symmetric, and symmetry wins.
 test "a mirrored stroke's inks are symmetric, from whichever side it's drawn" {
   odd = Grid { width: 7, height: 1, mirror_x: true }
-  expect shaded(odd, :line, each([over(0, 0), over(3, 0)], [over(6, 0), over(3, 0)])) == ["abababa"]
+  expect drawn(odd, :line, each([over(0, 0), over(3, 0)], [over(6, 0), over(3, 0)]), 'a', 'b')
+    == "abababa"
   even = Grid { width: 6, height: 1, mirror_x: true }
-  expect shaded(even, :line, each([over(0, 0), over(2, 0)], [over(5, 0), over(3, 0)])) == ["abaaba"]
+  expect drawn(even, :line, each([over(0, 0), over(2, 0)], [over(5, 0), over(3, 0)]), 'a', 'b')
+    == "abaaba"
 }
 
 test "the second ink may be none, where cells are optional" {

@@ -19,8 +19,19 @@ pub fn Sheet.paint(edit self, paints: [Paint<Char>]) {
   for paint in paints { @cells[paint.cell] = paint.value }
 }
 
-pub fn Sheet.drag(edit self, tool: Tool, ink: Char, samples: [Sample]) -> Stroke<Char> {
-  var stroke = Stroke<Char>.new(@grid, tool, ink)
+// Paints a stroke in one ink or two, and returns it unfinished.
+pub fn Sheet.drag(
+  edit self,
+  tool: Tool,
+  ink: Char,
+  samples: [Sample],
+  second_ink: Char? = none,
+) -> Stroke<Char> {
+  var stroke = match second_ink {
+    some(second) => Stroke<Char>.checkered(@grid, tool, ink, second)
+    none => Stroke<Char>.new(@grid, tool, ink)
+  }
+
   for sample in samples { _ = @follow(edit stroke, sample) }
   stroke
 }
@@ -49,8 +60,21 @@ pub fn Sheet.picture(self) -> Text {
   text
 }
 
-pub fn drawn(grid: Grid, tool: Tool, samples: [Sample]) -> Text {
+// The picture that a stroke leaves on a blank sheet.
+pub fn drawn(
+  grid: Grid,
+  tool: Tool,
+  samples: [Sample],
+  ink: Char = '#',
+  second_ink: Char? = none,
+) -> Text {
   var sheet = Sheet { grid }
-  _ = sheet.drag(tool, '#', samples)
+  _ = sheet.drag(tool, ink, samples, second_ink)
   sheet.picture()
+}
+
+// The cells of a stroke's finished change, on a grid of any size.
+pub fn changed(grid: Grid, tool: Tool, samples: [Sample]) -> Set<(Int, Int)> {
+  var sheet = Sheet { grid }
+  Set.of(sheet.drag(tool, '#', samples).finish().map(change => (change.cell.x, change.cell.y)))
 }

@@ -1,16 +1,10 @@
 // The proofs cover calls that return. These show that calls do, on long strokes and huge grids.
 
-import pixeltools { Cell, Fill, Grid, Sample, Stroke, Tool, TooLarge }
+import pixeltools { Cell, Fill, Grid, Tool, TooLarge }
 import ./samples { over, with_both_keys, with_shift }
-import ./sheet { Sheet }
+import ./sheet { Sheet, changed }
 
 const largest = 1 << 28
-
-fn covered(grid: Grid, tool: Tool, samples: [Sample]) -> Set<Cell> {
-  var stroke = Stroke<Int>.new(grid, tool, 1)
-  for sample in samples { _ = stroke.add(sample, _ => 0) }
-  Set.of(stroke.finish().map(change => change.cell))
-}
 
 test "a stroke in the furthest corners of the largest margin wraps to the same cells" {
   grid = Grid { width: largest, height: largest, wrap_x: true, wrap_y: true, margin: largest }
@@ -22,8 +16,8 @@ test "a stroke in the furthest corners of the largest margin wraps to the same c
   ] {
     near = [over(start.0, start.1), over(end.0, end.1, shift, alt)]
     far = [over(start.0 + x, start.1 + y), over(end.0 + x, end.1 + y, shift, alt)]
-    expect covered(grid, tool, near).size >= 11
-    expect covered(grid, tool, far) == covered(grid, tool, near)
+    expect changed(grid, tool, near).size >= 11
+    expect changed(grid, tool, far) == changed(grid, tool, near)
   }
 }
 
@@ -32,7 +26,7 @@ test "each tool can be dragged right across the default margin" {
   set_time_limit(120s)
   grid = Grid { width: 4, height: 3, wrap_x: true, wrap_y: true }
   end = with_both_keys(65_539, 40_000)
-  expect covered(grid, each(Tool.all), [over(-65_536, -65_536), end]).size == 12
+  expect changed(grid, each(Tool.all), [over(-65_536, -65_536), end]).size == 12
 }
 
 fn is_equal(value: Char, seed: Char) -> Bool { value == seed }
@@ -90,7 +84,7 @@ test "a pencil that has come a long way still takes back its trembles and corner
   set_time_limit(120s)
   wild = List.filled_by(100, i => over(if i % 2 == 0 { 65_000 } else { -65_000 }, 0))
   ending = [over(-1, 2), over(1, 2), over(1, 3), over(1, 2), over(1, 3), over(3, 3)]
-  row = List.filled_by(32, x => Cell { x, y: 0 })
-  expect covered(Grid { width: 32, height: 32 }, :pencil, wild + ending)
-    == Set.of(row + [(0, 2), (1, 3), (2, 3), (3, 3)].map(((x, y)) => Cell { x, y }))
+  row = List.filled_by(32, x => (x, 0))
+  expect changed(Grid { width: 32, height: 32 }, :pencil, wild + ending)
+    == Set.of(row + [(0, 2), (1, 3), (2, 3), (3, 3)])
 }
