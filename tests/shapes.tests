@@ -1,4 +1,5 @@
 import pixeltools { Grid, Tool }
+import ./generated { Move, Setup }
 import ./samples { over, with_alt, with_both_keys, with_shift }
 import ./sheet { Sheet, drawn }
 
@@ -86,4 +87,16 @@ test "an ellipse wraps around the corners of a tile" {
 test "a tap draws one cell, with any tool and any keys" {
   tap = over(1, 1, shift: each(false, true), alt: each(false, true))
   expect drawn(wide, each(Tool.all), [tap]) == "........\n.#......\n........"
+}
+
+test "a shape depends only on its first and last samples" (
+  setup: Setup,
+  first: Move,
+  between: List<Move>,
+  last: Move,
+) {
+  tool = each(Tool.line, Tool.ellipse)
+  wandering = [first.sample()] + between.map(move => move.sample()) + [last.sample()]
+  direct = [first.sample(), last.sample()]
+  expect drawn(setup.grid(), tool, wandering) == drawn(setup.grid(), tool, direct)
 }
