@@ -1,4 +1,5 @@
-import pixeltools { Cell, Change, Fill, Grid, Paint, Stroke, TooLarge }
+import pixeltools { Cell, Change, Fill, Grid, Paint, Stroke, Tool, TooLarge }
+import ./generated { Move, Setup }
 import ./samples { over, with_shift }
 import ./sheet { Sheet, drawn }
 
@@ -105,4 +106,18 @@ test "a checkered fill has a limit too" {
   var longer = Fill<Char>.checkered(Grid { width: 1_048_577, height: 1 }, 'a', 'b')
   everywhere = with_shift(0, 0)
   expect sheet.pour(edit longer, everywhere) fails TooLarge { limit: 1_048_576 }
+}
+
+test "a second ink doesn't change which cells a stroke covers" (
+  setup: Setup,
+  tool: Tool,
+  moves: List<Move>,
+) {
+  var plain = Stroke<Int>.new(setup.grid(), tool, 1)
+  var checkered = Stroke<Int>.checkered(setup.grid(), tool, 1, 2)
+  for move in moves {
+    expect checkered.add(move.sample(), _ => 0).map(paint => paint.cell)
+      == plain.add(move.sample(), _ => 0).map(paint => paint.cell)
+    expect checkered.preview() == plain.preview()
+  }
 }
