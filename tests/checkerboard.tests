@@ -63,6 +63,15 @@ test "a mirrored stroke's inks are symmetric, from whichever side it's drawn" {
     == "abaaba"
 }
 
+test "an ellipse's inks are symmetric where it's both wrapped and mirrored" {
+  grid = Grid { width: 6, height: 3, wrap_x: true, mirror_x: true }
+  expect drawn(grid, :ellipse, [over(-1, 0), over(1, 2)], 'a', 'b') == """
+    a....a
+    ba..ab
+    a....a
+    """
+}
+
 test "the second ink may be none, where cells are optional" {
   var stroke = Stroke<Int?>.checkered(box, :line, 1, none)
   for sample in [over(0, 0), over(2, 0)] { _ = stroke.add(sample, _ => 9) }

@@ -109,6 +109,22 @@ test "Alt is a change of keys even while Shift is down" {
   expect on_ramp(edit fill, with_both_keys(1, 0)) == [(2, 99)]
 }
 
+test "a refused sample isn't a change of keys, and leaving the grid forgets the seed" {
+  var fill = Fill<Int>.new(row, 99, limit: 4)
+  expect on_ramp(edit fill, over(0, 0)) == [(0, 99), (1, 99)]
+  expect on_ramp(edit fill, with_shift(1, 0)) fails TooLarge { limit: 4 }
+  expect on_ramp(edit fill, over(1, 0)) == []
+  expect on_ramp(edit fill, over(-1, 0)) == [(0, 10), (1, 11)]
+  expect on_ramp(edit fill, over(1, 0)) == [(0, 99), (1, 99), (2, 99)]
+}
+
+test "a limit of 0 refuses a seed, but not a sample that has none" {
+  var fill = Fill<Int>.new(row, 99, limit: 0)
+  expect on_ramp(edit fill, over(4, 0)) fails TooLarge { limit: 0 }
+  expect on_ramp(edit fill, over(-1, 0)) == []
+  expect fill.finish().is_empty()
+}
+
 test "`matches` is given a cell's value, and then the seed's" {
   var fill = Fill<Int>.new(row, 99)
   _ = fill.add(over(3, 0), cell => ramp[cell.x], (value, seed) => value >= seed)

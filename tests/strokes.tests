@@ -1,9 +1,9 @@
 // What's true of every stroke: its samples and refusals, canceling, finishing and cell types.
 
-import pixeltools { Cell, Change, Grid, OutOfReach, Sample, Stroke, Tool }
+import pixeltools { Cell, Change, Grid, OutOfReach, Paint, Sample, Stroke, Tool }
 import ./checkerboard_model { checkerboard }
 import ./generated { Move, Setup, all_cells }
-import ./samples { over }
+import ./samples { over, with_alt, with_both_keys }
 import ./sheet { Sheet, drawn }
 
 const small = Grid { width: 4, height: 3 }
@@ -31,10 +31,46 @@ test "a sample that's out of reach is refused, and the stroke goes on" {
   expect stroke.preview() == [0, 1, 2, 3].map(x => Cell { x, y: 0 })
 }
 
+test "a refused sample isn't a line's start" {
+  var stroke = Stroke<Int>.new(Grid { width: 7, height: 2 }, :line, 1)
+  for wild in [Sample { x: 0.0 / 0.0, y: 0.5 }, over(-70_000, 0)] {
+    expect stroke.add(wild, _ => 0) fails OutOfReach { .. }
+  }
+
+  for sample in [over(1, 1), over(4, 1)] { _ = stroke.add(sample, _ => 0) }
+  expect stroke.preview().sorted_by(cell => cell.x) == [1, 2, 3, 4].map(x => Cell { x, y: 1 })
+}
+
+test "wrapping doesn't extend the margin" {
+  var sheet = Sheet { grid: Grid { width: 4, height: 1, wrap_x: true, margin: 0 } }
+  var stroke = sheet.drag(:pencil, '#', [over(2, 0)])
+  expect sheet.follow(edit stroke, over(4, 0)) fails OutOfReach { .. }
+  _ = sheet.follow(edit stroke, over(3, 0))
+  expect sheet.picture() == "..##"
+}
+
 expect "{OutOfReach { x: 9.5, y: 0.0, margin: 2 }}"
   == "(9.5, 0) isn't within the grid's margin of 2 cells"
 
 expect Stroke<Text>.new(small, :pencil, "red").finish().is_empty()
+
+test "a stroke goes on after it's finished" {
+  var sheet = Sheet { grid: Grid { width: 5, height: 1 } }
+  var stroke = sheet.drag(:pencil, 'a', [over(0, 0), over(1, 0)])
+  expect stroke.finish().size == 2
+  expect sheet.follow(edit stroke, over(3, 0)).sorted_by(paint => paint.cell.x)
+    == [2, 3].map(x => Paint<Char> { cell: Cell { x, y: 0 }, value: 'a' })
+  expect stroke.finish().sorted_by(change => change.cell.x)
+    == [0, 1, 2, 3].map(x => Change<Char> { cell: Cell { x, y: 0 }, before: '.', after: 'a' })
+}
+
+test "the pencil ignores both keys, and the line ignores Alt" {
+  grid = Grid { width: 7, height: 2 }
+  both = [with_both_keys(0, 0), with_both_keys(6, 1)]
+  expect drawn(grid, :pencil, both) == "###....\n...####"
+  expect drawn(grid, :line, [with_alt(0, 0), with_alt(6, 1)]) == "###....\n...####"
+  expect drawn(grid, :line, both) == "###....\n...###."
+}
 
 test "cells can hold owned text" {
   picture: List<Text> = ["blank", "blank", "blank"]
