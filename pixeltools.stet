@@ -10,11 +10,11 @@ part drawing/fill
 
 import ./drawing/area { Spread, area_of, is_area, is_too_large, is_within }
 import ./drawing/ellipse
-import ./drawing/grid as grids {
-  are_images, cell_under, holds, is_in_reach, is_on, lands_on, point_at,
-}
+import ./drawing/grid as grids { cell_under, holds, is_in_reach, is_on, lands_on, point_at }
 import ./drawing/lines
-import ./drawing/overlay as overlays { Overlay, remembers, repaints }
+import ./drawing/overlay as overlays {
+  Overlay, erases, finishes, is_ink_at, is_preview, moves_on, remembers, shows,
+}
 import ./drawing/point { Point, is_in_box }
 import ./drawing/tidying { tidied }
 import ./drawing/trail { Trail, walks_on }
@@ -53,6 +53,10 @@ OutOfReach is Shown {
   }
 }
 
+fn Sample.point_in_reach(self, grid: Grid) -> Point fails OutOfReach {
+  point_at(grid, @x, @y) else fail OutOfReach { x: @x, y: @y, margin: grid.margin }
+}
+
 // One use of a tool, from when the pointer goes down until it comes up.
 pub type Stroke<T: Owned + Copy> {
   tool: Tool,
@@ -69,8 +73,6 @@ pub type Stroke<T: Owned + Copy> {
     if (old self).is_valid() { @is_valid() }
   }
 
-fn Stroke.grid(self) -> Grid { @overlay.cover.grid }
-
 // Whether a stroke covers just the cells where its pencil's trail, or its latest shape, lands.
 // Every stroke does, since it starts that way and its methods keep it so.
 spec fn Stroke.is_valid(self) -> Bool {
@@ -83,7 +85,7 @@ spec fn Stroke.is_valid(self) -> Bool {
 pub fn Stroke.new(grid: Grid, tool: Tool, take ink: T) -> Stroke<T> {
   claim result.overlay.cover.cells.is_empty()
   claim every cell: Cell { identical(result.ink_at(cell), old ink) }
-  claim result.grid() == grid and result.tool == tool
+  claim result.overlay.grid() == grid and result.tool == tool
   claim result.start is none and result.trail is none
   claim result.is_valid()
 
@@ -97,7 +99,7 @@ pub fn Stroke.new(grid: Grid, tool: Tool, take ink: T) -> Stroke<T> {
 pub fn Stroke.checkered(grid: Grid, tool: Tool, take ink: T, take second_ink: T) -> Stroke<T> {
   claim result.overlay.cover.cells.is_empty()
   claim identical(result.overlay.inks, (old ink, old second_ink))
-  claim result.grid() == grid and result.tool == tool
+  claim result.overlay.grid() == grid and result.tool == tool
   claim result.start is none and result.trail is none
   claim result.is_valid()
 
@@ -111,20 +113,18 @@ pub fn Stroke.checkered(grid: Grid, tool: Tool, take ink: T, take second_ink: T)
 // the preview may be painted straight into that picture. A refused sample changes nothing.
 pub fn Stroke.add(edit self, sample: Sample, value_at: fn(Cell) -> T) -> List<Paint<T>>
     fails OutOfReach {
-  claim succeeds == is_in_reach(@grid(), sample.x, sample.y)
+  claim (fails OutOfReach) == not is_in_reach(@overlay.grid(), sample.x, sample.y)
   claim if fails { identical(self, old self) }
-  claim if succeeds { repaints(result, old @overlay, @overlay.cover.cells) }
+  claim if succeeds { moves_on(old @overlay, @overlay, result) }
+  claim remembers(old @overlay, @overlay, value_at)
+  claim @tool == old @tool
 
-  // A pencil keeps up with the pointer, and never loses a cell that has settled.
+  // A pencil keeps up with the pointer.
   claim if succeeds and @tool is :pencil {
     @trail is some(trail) and holds(trail.pointer(), sample.x, sample.y)
   }
 
-  claim every cell: Cell {
-    if (old @overlay).is_settled(cell) { @overlay.is_settled(cell) }
-  }
-
-  spec pointer = point_at((old self).grid(), sample.x, sample.y)
+  spec pointer = point_at((old @overlay).grid(), sample.x, sample.y)
   claim if succeeds {
     pointer is some(latest) and holds(latest, sample.x, sample.y)
   }
@@ -142,15 +142,7 @@ pub fn Stroke.add(edit self, sample: Sample, value_at: fn(Cell) -> T) -> List<Pa
     is_dragged_ellipse(@shape, first, latest, sample)
   }
 
-  claim remembers(old @overlay, @overlay, value_at)
-
-  claim @grid() == (old self).grid()
-    and @tool == old @tool
-    and identical(@overlay.inks, old @overlay.inks)
-
-  point = point_at(@grid(), sample.x, sample.y)
-    else fail OutOfReach { x: sample.x, y: sample.y, margin: @grid().margin }
-
+  point = sample.point_in_reach(@overlay.grid())
   start = @start else point
   @start = start
   match @tool {
@@ -210,26 +202,19 @@ fn Stroke.draw_freehand(edit self, to: Point, value_at: fn(Cell) -> T) -> List<P
 
 // Returns every cell that the stroke covers so far, each once.
 pub fn Stroke.preview(self) -> List<Cell> {
-  claim every cell: Cell { result.has(cell) == @overlay.covers(cell) }
-  claim result.all_distinct(cell => cell)
-
-  // The preview is inside the grid, and is exactly symmetric.
-  claim every cell in result { 0 <= cell.x < @grid().width and 0 <= cell.y < @grid().height }
-  claim every cell: Cell, image: Cell {
-    if are_images(@grid(), cell, image) { result.has(cell) == result.has(image) }
-  }
+  claim is_preview(result, @overlay)
 
   // A pencil shows the pointer's whole walk, with only its trembles and corners left out.
   claim if @is_valid() and @tool is :pencil and @trail is some(trail) {
     every cell: Cell {
-      result.has(cell) == any point in tidied(trail.walk) { lands_on(@grid(), point, cell) }
+      result.has(cell) == any point in tidied(trail.walk) { lands_on(@overlay.grid(), point, cell) }
     }
   }
 
   // Any other tool shows its latest shape.
   claim if @is_valid() and @tool is not :pencil {
     every cell: Cell {
-      result.has(cell) == any point in @shape { lands_on(@grid(), point, cell) }
+      result.has(cell) == any point in @shape { lands_on(@overlay.grid(), point, cell) }
     }
   }
 
@@ -237,39 +222,27 @@ pub fn Stroke.preview(self) -> List<Cell> {
     if @trail is some(trail) { trail.is_tidied() }
   }
 
-  @overlay.cover.cells.keys()
+  @overlay.preview()
 }
 
 // Returns the ink that a cell of the grid has while it's covered: the first if its x + y is even,
 // and the second if that's odd. A cell past a mirror's axis has its image's ink.
 pub fn Stroke.ink_at(self, cell: Cell) -> T {
-  // It's the ink that `add` paints, and a cell's mirror images have the same one.
-  claim identical(result, @overlay.ink_at(cell))
-  claim every image: Cell {
-    if are_images(@grid(), cell, image) { identical(result, @overlay.ink_at(image)) }
-  }
+  claim is_ink_at(result, @overlay, cell)
 
   @overlay.ink_at(cell)
 }
 
 // Ends the stroke, and returns one change for each cell of its preview.
 pub fn Stroke.finish(take self) -> List<Change<T>> {
-  claim result.map(change => change.cell) == (old self).preview()
-  claim every i in 0..result.size {
-    every j in 0..i { result[i].cell != result[j].cell }
-  }
-
-  claim every change in result {
-    identical(some(change.before), (old @overlay).earlier(change.cell))
-      and identical(change.after, (old self).ink_at(change.cell))
-  }
+  claim finishes(result, (old self).preview(), old @overlay)
 
   @overlay.changes()
 }
 
 // Abandons the stroke, and returns the paints that erase its preview.
 pub fn Stroke.cancel(take self) -> List<Paint<T>> {
-  claim repaints(result, old @overlay, Set())
+  claim erases(result, old @overlay)
 
   @overlay.erasure()
 }
@@ -305,28 +278,4 @@ spec fn is_smallest_square(start: Point, far: Point, pointer: Point) -> Bool {
 
 spec fn is_halfway(middle: Point, a: Point, b: Point) -> Bool {
   a.x + b.x == 2 * middle.x and a.y + b.y == 2 * middle.y
-}
-
-// Whether an overlay has kept its grid, inks and settled cells, and some paints show what changed.
-spec fn moves_on<T: Owned + Copy>(
-  before: Overlay<T>,
-  after: Overlay<T>,
-  paints: [Paint<T>],
-) -> Bool {
-  after.cover.grid == before.cover.grid
-    and identical(after.inks, before.inks)
-    and repaints(paints, before, after.cover.cells)
-    and every cell: Cell {
-      if before.is_settled(cell) { after.is_settled(cell) }
-    }
-}
-
-// Whether an overlay covers just the cells that a path lands on, with only its first part settled.
-spec fn shows<T: Owned + Copy>(overlay: Overlay<T>, settled: [Point], draft: [Point]) -> Bool {
-  grid = overlay.cover.grid
-  every cell: Cell {
-    overlay.is_settled(cell) == (any point in settled { lands_on(grid, point, cell) })
-      and overlay.covers(cell)
-        == (overlay.is_settled(cell) or any point in draft { lands_on(grid, point, cell) })
-  }
 }

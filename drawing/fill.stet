@@ -29,7 +29,8 @@ pub type Fill<T: Owned + Copy> {
 spec fn Fill.is_valid(self) -> Bool {
   every cell: Cell {
     not @overlay.is_settled(cell)
-      and @overlay.covers(cell) == any inside in @area { is_or_mirrors(@grid(), cell, inside) }
+      and @overlay.covers(cell)
+        == any inside in @area { is_or_mirrors(@overlay.grid(), cell, inside) }
   }
 }
 
@@ -38,7 +39,7 @@ spec fn Fill.is_valid(self) -> Bool {
 pub fn Fill.new(grid: Grid, take ink: T, limit: Size = default_limit) -> Fill<T> {
   claim result.area.is_empty() and result.is_valid()
   claim every cell: Cell { identical(result.ink_at(cell), old ink) }
-  claim result.grid() == grid and result.limit == limit
+  claim result.overlay.grid() == grid and result.limit == limit
 
   Fill.checkered(grid, ink, ink, limit)
 }
@@ -52,12 +53,10 @@ pub fn Fill.checkered(
 ) -> Fill<T> {
   claim result.area.is_empty() and result.is_valid()
   claim identical(result.overlay.inks, (old ink, old second_ink))
-  claim result.grid() == grid and result.limit == limit
+  claim result.overlay.grid() == grid and result.limit == limit
 
   Fill { overlay: Overlay.new(grid, (ink, second_ink)), limit }
 }
-
-fn Fill.grid(self) -> Grid { @overlay.cover.grid }
 
 // Covers the area under the pointer in place of the last one, and returns the cells whose preview
 // has changed. Nothing is read or changed while the pointer stays in the area with the same keys.
@@ -71,7 +70,7 @@ pub fn Fill.add(
   value_at: fn(Cell) -> T,
   matches: fn(value: T, seed: T) -> Bool,
 ) -> List<Paint<T>> fails OutOfReach | TooLarge {
-  claim (fails OutOfReach) == not is_in_reach(@grid(), sample.x, sample.y)
+  claim (fails OutOfReach) == not is_in_reach(@overlay.grid(), sample.x, sample.y)
   claim if fails { identical(self, old self) }
   claim if succeeds { moves_on(old @overlay, @overlay, result) }
   claim remembers(old @overlay, @overlay, value_at)
@@ -79,27 +78,27 @@ pub fn Fill.add(
   claim if succeeds { @keys == (sample.shift, sample.alt) }
 
   // With no seed, a fill covers nothing.
-  spec pointer = point_at((old self).grid(), sample.x, sample.y)
-  claim if pointer is some(latest) and cell_under(@grid(), latest) is none {
+  spec pointer = point_at((old @overlay).grid(), sample.x, sample.y)
+  claim if pointer is some(latest) and cell_under(@overlay.grid(), latest) is none {
     succeeds and @area.is_empty()
   }
 
   // It stays as it is, or else takes the seed's area in the picture as it was before.
-  claim if pointer is some(latest) and cell_under(@grid(), latest) is some(seed) {
+  claim if pointer is some(latest) and cell_under(@overlay.grid(), latest) is some(seed) {
     if (old @area).has(seed) and old @keys == (sample.shift, sample.alt) {
       succeeds and identical(self, old self)
     } else if succeeds {
       is_area(
         @area,
-        @grid(),
+        @overlay.grid(),
         seed,
         spread_of(sample),
         cell => (old self).is_match(cell, seed, value_at, matches),
-      ) and is_within(@limit, @area, @grid(), spread_of(sample))
+      ) and is_within(@limit, @area, @overlay.grid(), spread_of(sample))
     } else {
       is_too_large(
         @limit,
-        @grid(),
+        @overlay.grid(),
         seed,
         spread_of(sample),
         cell => (old self).is_match(cell, seed, value_at, matches),
@@ -107,11 +106,9 @@ pub fn Fill.add(
     }
   }
 
-  point = point_at(@grid(), sample.x, sample.y)
-    else fail OutOfReach { x: sample.x, y: sample.y, margin: @grid().margin }
-
+  point = sample.point_in_reach(@overlay.grid())
   keys = (sample.shift, sample.alt)
-  @area = match cell_under(@grid(), point) {
+  @area = match cell_under(@overlay.grid(), point) {
     some(seed) if @area.has(seed) and keys == @keys => return []
     some(seed) => @area_at(seed, spread_of(sample), value_at, matches)
       else fail TooLarge { limit: @limit }
@@ -119,7 +116,7 @@ pub fn Fill.add(
   }
 
   @keys = keys
-  prove every cell in @area { is_on(@grid(), cell) }
+  prove every cell in @area { is_on(@overlay.grid(), cell) }
   @overlay.update([], points_of(@area), value_at)
 }
 
@@ -151,7 +148,7 @@ fn Fill.area_at(
 ) -> Set<Cell>? {
   seed_value = @overlay.earlier(seed) else value_at(seed)
   area_of(
-    @grid(),
+    @overlay.grid(),
     seed,
     spread,
     @limit,
@@ -161,51 +158,35 @@ fn Fill.area_at(
 
 // Returns every cell that the fill covers so far, each once.
 pub fn Fill.preview(self) -> List<Cell> {
-  claim every cell: Cell { result.has(cell) == @overlay.covers(cell) }
-  claim result.all_distinct(cell => cell)
-
-  // The preview is inside the grid, and is exactly symmetric.
-  claim every cell in result { 0 <= cell.x < @grid().width and 0 <= cell.y < @grid().height }
-  claim every cell: Cell, image: Cell {
-    if are_images(@grid(), cell, image) { result.has(cell) == result.has(image) }
-  }
+  claim is_preview(result, @overlay)
 
   // It's just the area and its mirror images.
   claim if @is_valid() {
     every cell: Cell {
-      result.has(cell) == any inside in @area { is_or_mirrors(@grid(), cell, inside) }
+      result.has(cell) == any inside in @area { is_or_mirrors(@overlay.grid(), cell, inside) }
     }
   }
 
-  @overlay.cover.cells.keys()
+  @overlay.preview()
 }
 
 // Returns the ink that a cell of the grid has while it's covered, just as `Stroke.ink_at` does.
 pub fn Fill.ink_at(self, cell: Cell) -> T {
-  // It's the ink that `add` paints, and a cell's mirror images have the same one.
-  claim identical(result, @overlay.ink_at(cell))
-  claim every image: Cell {
-    if are_images(@grid(), cell, image) { identical(result, @overlay.ink_at(image)) }
-  }
+  claim is_ink_at(result, @overlay, cell)
 
   @overlay.ink_at(cell)
 }
 
 // Ends the fill, and returns one change for each cell of its preview.
 pub fn Fill.finish(take self) -> List<Change<T>> {
-  claim result.map(change => change.cell) == (old self).preview()
-  claim result.all_distinct(change => change.cell)
-  claim every change in result {
-    identical(some(change.before), (old @overlay).earlier(change.cell))
-      and identical(change.after, (old self).ink_at(change.cell))
-  }
+  claim finishes(result, (old self).preview(), old @overlay)
 
   @overlay.changes()
 }
 
 // Abandons the fill, and returns the paints that erase its preview.
 pub fn Fill.cancel(take self) -> List<Paint<T>> {
-  claim repaints(result, old @overlay, Set())
+  claim erases(result, old @overlay)
 
   @overlay.erasure()
 }

@@ -1,7 +1,7 @@
 // The cells that a stroke covers, and the values that they had before.
 
 import ./cover { Cover, are_removed }
-import ./grid { Cell, Grid, gets_first_ink, is_on, is_past_even_mirror, lands_on }
+import ./grid { Cell, Grid, are_images, gets_first_ink, is_on, is_past_even_mirror, lands_on }
 import ./point { Point }
 
 // Tells the caller to show a value in a cell.
@@ -21,13 +21,15 @@ pub fn Overlay.new(grid: Grid, take inks: (T, T)) -> Overlay<T> {
   Overlay { inks, cover: Cover.new(grid), values: [] }
 }
 
+pub fn Overlay.grid(self) -> Grid { @cover.grid }
+
 pub fn Overlay.ink_at(self, cell: Cell) -> T {
   // A cell goes by its x + y, unless that would break the symmetry.
-  claim if is_on(@cover.grid, cell) and not is_past_even_mirror(@cover.grid, cell) {
+  claim if is_on(@grid(), cell) and not is_past_even_mirror(@grid(), cell) {
     identical(result, if (cell.x + cell.y) % 2 == 0 { @inks.0 } else { @inks.1 })
   }
 
-  if gets_first_ink(@cover.grid, cell) { @inks.0 } else { @inks.1 }
+  if gets_first_ink(@grid(), cell) { @inks.0 } else { @inks.1 }
 }
 
 pub fn Overlay.covers(self, cell: Cell) -> Bool { @cover.cells.has(cell) }
@@ -44,7 +46,7 @@ pub fn Overlay.update(
   draft: [Point],
   value_at: fn(Cell) -> T,
 ) -> List<Paint<T>> {
-  spec grid = old @cover.grid
+  spec grid = (old self).grid()
   claim every cell: Cell {
     @is_settled(cell)
       == ((old self).is_settled(cell) or any point in settled { lands_on(grid, point, cell) })
@@ -54,7 +56,7 @@ pub fn Overlay.update(
     @covers(cell) == (@is_settled(cell) or any point in draft { lands_on(grid, point, cell) })
   }
 
-  claim @cover.grid == grid
+  claim @grid() == grid
   claim remembers(old self, self, value_at)
   claim repaints(result, old self, @cover.cells)
 
@@ -74,6 +76,8 @@ fn remove_each<T: Owned + Copy>(edit values: List<T>, positions: [Int]) -> List<
   removed
 }
 
+pub fn Overlay.preview(self) -> List<Cell> { @cover.cells.keys() }
+
 pub fn Overlay.changes(self) -> List<Change<T>> {
   List.filled_by(@values.size, at => {
     cell = @cover.cells.key_at(at)
@@ -83,10 +87,12 @@ pub fn Overlay.changes(self) -> List<Change<T>> {
 
 // Returns the paints that give every covered cell its earlier value.
 pub fn Overlay.erasure(self) -> List<Paint<T>> {
-  claim repaints(result, self, Set())
+  claim erases(result, self)
 
   List.filled_by(@values.size, at => Paint { cell: @cover.cells.key_at(at), value: @values[at] })
 }
+
+// The rest of this file words the rules that Stroke and Fill both claim of their methods.
 
 // A cell's earlier value is read when it becomes covered, and kept for as long as it stays so.
 pub spec fn remembers<T: Owned + Copy>(
@@ -114,4 +120,65 @@ pub spec fn repaints<T: Owned + Copy>(
     and every cell: Cell {
       (any paint in paints { paint.cell == cell }) == (before.covers(cell) != after.has(cell))
     }
+}
+
+// Whether an overlay has kept its grid, inks and settled cells, and some paints show what changed.
+pub spec fn moves_on<T: Owned + Copy>(
+  before: Overlay<T>,
+  after: Overlay<T>,
+  paints: [Paint<T>],
+) -> Bool {
+  after.grid() == before.grid()
+    and identical(after.inks, before.inks)
+    and repaints(paints, before, after.cover.cells)
+    and every cell: Cell {
+      if before.is_settled(cell) { after.is_settled(cell) }
+    }
+}
+
+// Whether an overlay covers just the cells that a path lands on, with only its first part settled.
+pub spec fn shows<T: Owned + Copy>(overlay: Overlay<T>, settled: [Point], draft: [Point]) -> Bool {
+  grid = overlay.grid()
+  every cell: Cell {
+    overlay.is_settled(cell) == (any point in settled { lands_on(grid, point, cell) })
+      and overlay.covers(cell)
+        == (overlay.is_settled(cell) or any point in draft { lands_on(grid, point, cell) })
+  }
+}
+
+// Whether some cells are just those that an overlay covers, each once, and are inside its grid and
+// exactly symmetric.
+pub spec fn is_preview<T: Owned + Copy>(cells: [Cell], overlay: Overlay<T>) -> Bool {
+  (every cell: Cell { cells.has(cell) == overlay.covers(cell) })
+    and cells.all_distinct(cell => cell)
+    and (every cell in cells { is_on(overlay.grid(), cell) })
+    and every cell: Cell, image: Cell {
+      if are_images(overlay.grid(), cell, image) { cells.has(cell) == cells.has(image) }
+    }
+}
+
+// Whether an ink is the one that an overlay paints on a cell, and on that cell's mirror images.
+pub spec fn is_ink_at<T: Owned + Copy>(ink: T, overlay: Overlay<T>, cell: Cell) -> Bool {
+  identical(ink, overlay.ink_at(cell)) and every image: Cell {
+    if are_images(overlay.grid(), cell, image) { identical(ink, overlay.ink_at(image)) }
+  }
+}
+
+// Whether some changes take each cell of a preview, once, from its earlier value to its ink.
+pub spec fn finishes<T: Owned + Copy>(
+  changes: [Change<T>],
+  preview: [Cell],
+  overlay: Overlay<T>,
+) -> Bool {
+  changes.map(change => change.cell) == preview
+    and changes.all_distinct(change => change.cell)
+    and every change in changes {
+      identical(some(change.before), overlay.earlier(change.cell))
+        and identical(change.after, overlay.ink_at(change.cell))
+    }
+}
+
+// Whether some paints give every covered cell its earlier value, each once, and do nothing else.
+pub spec fn erases<T: Owned + Copy>(paints: [Paint<T>], overlay: Overlay<T>) -> Bool {
+  repaints(paints, overlay, Set())
 }
