@@ -8,9 +8,12 @@ pub module
 
 part drawing/fill
 
-import ./drawing/area { Spread, area_of, is_area, is_too_large, is_within }
+import ./drawing/area { Spread, area_of, is_area, is_too_large, is_within, spread_of }
 import ./drawing/ellipse
-import ./drawing/grid as grids { cell_under, holds, is_in_reach, is_on, lands_on, point_at }
+import ./drawing/grid as grids {
+  cell_under, holds, is_in_reach, is_on, is_or_mirrors, lands_on, point_at, points_of,
+}
+import ./drawing/keys { Keys }
 import ./drawing/lines
 import ./drawing/overlay as overlays {
   Overlay, erases, finishes, is_ink_at, is_preview, moves_on, remembers, shows,
@@ -42,6 +45,12 @@ pub data Sample {
   y: F64,
   shift: Bool = false,  // Evens a line's steps, makes an ellipse a circle, and fills every match.
   alt: Bool = false,    // Draws an ellipse from its center, and spreads a fill through corners.
+}
+
+fn Sample.keys(self) -> Keys {
+  claim result.shift == @shift and result.alt == @alt
+
+  Keys { shift: @shift, alt: @alt }
 }
 
 // A sample wasn't a number, or was further outside the grid than the grid's margin allows.

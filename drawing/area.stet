@@ -3,10 +3,18 @@
 part area_laws
 
 import ./grid { Cell, Grid, cell_under, is_on }
+import ./keys { Keys }
 import ./point { Point }
 
 // How an area spreads from its seed: through edges, through corners too, or to the whole grid.
 pub type Spread = edges | corners | everywhere
+
+pub fn spread_of(keys: Keys) -> Spread {
+  claim (result is :everywhere) == keys.shift
+  claim (result is :edges) == not (keys.shift or keys.alt)
+
+  if keys.shift { :everywhere } else if keys.alt { :corners } else { :edges }
+}
 
 // Returns the seed and the matching cells that it spreads to. Returns none if there are more than
 // `limit` of them, or if it would have to search everywhere on a grid that has more.

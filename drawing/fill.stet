@@ -16,8 +16,11 @@ const default_limit = 1_048_576
 pub type Fill<T: Owned + Copy> {
   overlay: Overlay<T>,
   limit: Size,
-  area: Set<Cell> = Set(),              // The latest area, without its mirror images.
-  keys: (Bool, Bool) = (false, false),  // Whether Shift and Alt were down when it was found.
+  area: Set<Cell> = Set(),  // The latest area, without its mirror images.
+
+  // The keys that were down when the area was found. Their Spread can't stand in for them: it
+  // ignores Alt while Shift is down, but pressing Alt then still has to find the area again.
+  keys: Keys = Keys { shift: false, alt: false },
 }
   // As with Stroke, a plain claim would have to be proved again by each importer.
   claim every pub method {
@@ -75,7 +78,7 @@ pub fn Fill.add(
   claim if succeeds { moves_on(old @overlay, @overlay, result) }
   claim remembers(old @overlay, @overlay, value_at)
   claim @limit == old @limit
-  claim if succeeds { @keys == (sample.shift, sample.alt) }
+  claim if succeeds { @keys == sample.keys() }
 
   // With no seed, a fill covers nothing.
   spec pointer = point_at((old @overlay).grid(), sample.x, sample.y)
@@ -84,58 +87,40 @@ pub fn Fill.add(
   }
 
   // It stays as it is, or else takes the seed's area in the picture as it was before.
+  spec spread = spread_of(sample.keys())
   claim if pointer is some(latest) and cell_under(@overlay.grid(), latest) is some(seed) {
-    if (old @area).has(seed) and old @keys == (sample.shift, sample.alt) {
+    if (old @area).has(seed) and old @keys == sample.keys() {
       succeeds and identical(self, old self)
     } else if succeeds {
       is_area(
         @area,
         @overlay.grid(),
         seed,
-        spread_of(sample),
+        spread,
         cell => (old self).is_match(cell, seed, value_at, matches),
-      ) and is_within(@limit, @area, @overlay.grid(), spread_of(sample))
+      ) and is_within(@limit, @area, @overlay.grid(), spread)
     } else {
       is_too_large(
         @limit,
         @overlay.grid(),
         seed,
-        spread_of(sample),
+        spread,
         cell => (old self).is_match(cell, seed, value_at, matches),
       )
     }
   }
 
   point = sample.point_in_reach(@overlay.grid())
-  keys = (sample.shift, sample.alt)
   @area = match cell_under(@overlay.grid(), point) {
-    some(seed) if @area.has(seed) and keys == @keys => return []
-    some(seed) => @area_at(seed, spread_of(sample), value_at, matches)
+    some(seed) if @area.has(seed) and sample.keys() == @keys => return []
+    some(seed) => @area_at(seed, spread_of(sample.keys()), value_at, matches)
       else fail TooLarge { limit: @limit }
     none => Set()
   }
 
-  @keys = keys
+  @keys = sample.keys()
   prove every cell in @area { is_on(@overlay.grid(), cell) }
   @overlay.update([], points_of(@area), value_at)
-}
-
-fn points_of(area: Set<Cell>) -> List<Point> {
-  claim every grid: Grid, cell: Cell {
-    if every inside in area { is_on(grid, inside) } {
-      (any point in result { lands_on(grid, point, cell) })
-        == any inside in area { is_or_mirrors(grid, cell, inside) }
-    }
-  }
-
-  area.map(cell => Point { x: cell.x, y: cell.y })
-}
-
-fn spread_of(keys: Sample) -> Spread {
-  claim (result is :everywhere) == keys.shift
-  claim (result is :edges) == not (keys.shift or keys.alt)
-
-  if keys.shift { :everywhere } else if keys.alt { :corners } else { :edges }
 }
 
 // Goes by the picture as it was before the fill, since the caller's may show the preview.
@@ -200,10 +185,4 @@ spec fn Fill.is_match(
   matches: fn(T, T) -> Bool,
 ) -> Bool {
   matches(@overlay.earlier(cell) else value_at(cell), @overlay.earlier(seed) else value_at(seed))
-}
-
-// Whether a cell is another, or its image in one or both of a grid's mirrors.
-spec fn is_or_mirrors(grid: Grid, cell: Cell, other: Cell) -> Bool {
-  (cell.x == other.x or (grid.mirror_x and cell.x + other.x == grid.width - 1))
-    and (cell.y == other.y or (grid.mirror_y and cell.y + other.y == grid.height - 1))
 }

@@ -87,6 +87,18 @@ pub fn cells_under(grid: Grid, points: [Point]) -> Set<Cell> {
   cells
 }
 
+// Returns the points that land on just some cells of a grid, and on their mirror images.
+pub fn points_of(cells: Set<Cell>) -> List<Point> {
+  claim every grid: Grid, cell: Cell {
+    if every other in cells { is_on(grid, other) } {
+      (any point in result { lands_on(grid, point, cell) })
+        == any other in cells { is_or_mirrors(grid, cell, other) }
+    }
+  }
+
+  cells.map(cell => Point { x: cell.x, y: cell.y })
+}
+
 // Whether a cell gets the first of a checkerboard's two inks, as it does if its x + y is even. A
 // cell past a mirror's axis goes by its image, or a drawing of an even size couldn't be symmetric.
 pub fn gets_first_ink(grid: Grid, cell: Cell) -> Bool {
@@ -107,6 +119,12 @@ pub spec fn is_on(grid: Grid, cell: Cell) -> Bool {
 pub spec fn are_images(grid: Grid, a: Cell, b: Cell) -> Bool {
   (grid.mirror_x and a.x + b.x == grid.width - 1 and a.y == b.y)
     or (grid.mirror_y and a.y + b.y == grid.height - 1 and a.x == b.x)
+}
+
+// Whether a cell is another, or its image in one or both of a grid's mirrors.
+pub spec fn is_or_mirrors(grid: Grid, cell: Cell, other: Cell) -> Bool {
+  (cell.x == other.x or (grid.mirror_x and cell.x + other.x == grid.width - 1))
+    and (cell.y == other.y or (grid.mirror_y and cell.y + other.y == grid.height - 1))
 }
 
 // Whether a cell is in the right or bottom half of a grid that's mirrored across an even size.
