@@ -9,18 +9,17 @@ pub module
 part drawing/fill
 
 import ./drawing/area { Spread, area_of, is_area, is_too_large, is_within, spread_of }
-import ./drawing/ellipse
 import ./drawing/grid as grids {
   cell_under, holds, is_in_reach, is_on, is_or_mirrors, lands_on, point_at, points_of,
 }
 import ./drawing/keys { Keys }
-import ./drawing/lines
 import ./drawing/overlay as overlays {
   Overlay, erases, finishes, is_ink_at, is_preview, moves_on, remembers, shows,
 }
-import ./drawing/point { Point, is_in_box }
+import ./drawing/pencil { Pencil, follows }
+import ./drawing/point { Point }
+import ./drawing/shape { Shape, is_dragged }
 import ./drawing/tidying { tidied }
-import ./drawing/trail { Trail, walks_on }
 
 // `Grid { width, height }`, with optional mirror_x, mirror_y, wrap_x, wrap_y and margin.
 pub type Grid = grids.Grid
@@ -67,14 +66,7 @@ fn Sample.point_in_reach(self, grid: Grid) -> Point fails OutOfReach {
 }
 
 // One use of a tool, from when the pointer goes down until it comes up.
-pub type Stroke<T: Owned + Copy> {
-  tool: Tool,
-  overlay: Overlay<T>,
-  start: Point? = none,                            // Where the first sample was.
-  trail: Trail? = none,                            // Where a pencil has got to.
-  settling: List<Point> = [],                      // Room for the points that one move settles.
-  shape: ProofOnly<List<Point>> = proof_only([]),  // The latest line or ellipse.
-}
+pub type Stroke<T: Owned + Copy> { overlay: Overlay<T>, gesture: Gesture }
   // A plain claim on a generic type would have to be proved again by each importer, for its own
   // cell type, and could stop its release. So it's the overlay's Cover that claims to be on the
   // grid and symmetric, which holds whatever code makes or changes a stroke.
@@ -82,20 +74,23 @@ pub type Stroke<T: Owned + Copy> {
     if (old self).is_valid() { @is_valid() }
   }
 
+// What a stroke's tool keeps from one sample to the next.
+type Gesture = pencil(Pencil) | shape(Shape)
+
 // Whether a stroke covers just the cells where its pencil's trail, or its latest shape, lands.
 // Every stroke does, since it starts that way and its methods keep it so.
 spec fn Stroke.is_valid(self) -> Bool {
-  if @tool is not :pencil { return shows(@overlay, [], @shape) }
-  trail = @trail else return shows(@overlay, [], [])
-  shows(@overlay, trail.settled(), trail.draft())
+  match @gesture {
+    :pencil(pencil) => shows(@overlay, pencil.settled(), pencil.draft())
+    :shape(shape) => shows(@overlay, [], shape.points)
+  }
 }
 
 // Begins a stroke that will put `ink` in cells. It covers nothing until it has a sample.
 pub fn Stroke.new(grid: Grid, tool: Tool, take ink: T) -> Stroke<T> {
   claim result.overlay.cover.cells.is_empty()
   claim every cell: Cell { identical(result.ink_at(cell), old ink) }
-  claim result.overlay.grid() == grid and result.tool == tool
-  claim result.start is none and result.trail is none
+  claim result.overlay.grid() == grid and is_unused(result.gesture, tool)
   claim result.is_valid()
 
   Stroke.checkered(grid, tool, ink, ink)
@@ -108,11 +103,16 @@ pub fn Stroke.new(grid: Grid, tool: Tool, take ink: T) -> Stroke<T> {
 pub fn Stroke.checkered(grid: Grid, tool: Tool, take ink: T, take second_ink: T) -> Stroke<T> {
   claim result.overlay.cover.cells.is_empty()
   claim identical(result.overlay.inks, (old ink, old second_ink))
-  claim result.overlay.grid() == grid and result.tool == tool
-  claim result.start is none and result.trail is none
+  claim result.overlay.grid() == grid and is_unused(result.gesture, tool)
   claim result.is_valid()
 
-  Stroke { tool, overlay: Overlay.new(grid, (ink, second_ink)) }
+  gesture: Gesture = match tool {
+    :pencil => :pencil(Pencil.new())
+    :line => :shape(Shape.new(:line))
+    :ellipse => :shape(Shape.new(:ellipse))
+  }
+
+  Stroke { overlay: Overlay.new(grid, (ink, second_ink)), gesture }
 }
 
 // Follows the pointer, and returns the cells whose preview has changed: ink for those that are
@@ -126,87 +126,25 @@ pub fn Stroke.add(edit self, sample: Sample, value_at: fn(Cell) -> T) -> List<Pa
   claim if fails { identical(self, old self) }
   claim if succeeds { moves_on(old @overlay, @overlay, result) }
   claim remembers(old @overlay, @overlay, value_at)
-  claim @tool == old @tool
 
-  // A pencil keeps up with the pointer.
-  claim if succeeds and @tool is :pencil {
-    @trail is some(trail) and holds(trail.pointer(), sample.x, sample.y)
-  }
-
+  // The tool goes on to the point that holds the sample.
   spec pointer = point_at((old @overlay).grid(), sample.x, sample.y)
   claim if succeeds {
-    pointer is some(latest) and holds(latest, sample.x, sample.y)
-  }
-
-  // A pencil walks straight from the sample before to this one.
-  claim if @tool is :pencil and pointer is some(latest) { follows(old @trail, @trail, latest) }
-
-  // A shape goes from the first sample to this one, as this one's keys say.
-  claim if succeeds { @start == ((old @start) else pointer) }
-  claim if @tool is :line and @start is some(first) and pointer is some(latest) {
-    is_dragged_line(@shape, first, latest, sample)
-  }
-
-  claim if @tool is :ellipse and @start is some(first) and pointer is some(latest) {
-    is_dragged_ellipse(@shape, first, latest, sample)
+    pointer is some(latest)
+      and holds(latest, sample.x, sample.y)
+      and goes_on(old @gesture, @gesture, latest, sample.keys())
   }
 
   point = sample.point_in_reach(@overlay.grid())
-  start = @start else point
-  @start = start
-  match @tool {
-    :pencil => @draw_freehand(point, value_at)
-    :line => @draw_shape(line_points(start, point, sample), value_at)
-    :ellipse => @draw_shape(ellipse_points(start, point, sample), value_at)
+  match edit @gesture {
+    :pencil(pencil) => {
+      draft = pencil.move_to(point)
+      @overlay.update(pencil.newly_settled, draft, value_at)
+    }
+
+    // Nothing of a shape is settled, since the next sample replaces all of it.
+    :shape(shape) => @overlay.update([], shape.drag_to(point, sample.keys()), value_at)
   }
-}
-
-fn line_points(start: Point, pointer: Point, keys: Sample) -> List<Point> {
-  claim is_dragged_line(result, start, pointer, keys)
-
-  lines.even_line(start, if keys.shift { lines.snapped_end(start, pointer) } else { pointer })
-}
-
-fn ellipse_points(start: Point, pointer: Point, keys: Sample) -> List<Point> {
-  claim is_dragged_ellipse(result, start, pointer, keys)
-
-  corner = if keys.shift { square_corner(start, pointer) } else { pointer }
-  opposite = Point { x: 2 * start.x - corner.x, y: 2 * start.y - corner.y }
-  ellipse.outline(if keys.alt { opposite } else { start }, corner)
-}
-
-// Returns the far corner of the smallest square from `start` that reaches the pointer.
-fn square_corner(start: Point, pointer: Point) -> Point {
-  side = max((pointer.x - start.x).abs(), (pointer.y - start.y).abs())
-  Point {
-    x: if pointer.x < start.x { start.x - side } else { start.x + side },
-    y: if pointer.y < start.y { start.y - side } else { start.y + side },
-  }
-}
-
-// Nothing of a shape is settled, since the next sample replaces all of it.
-fn Stroke.draw_shape(edit self, points: [Point], value_at: fn(Cell) -> T) -> List<Paint<T>> {
-  claim if @tool is not :pencil and (old self).is_valid() { @is_valid() }
-  claim @shape == points
-  claim moves_on(old @overlay, @overlay, result)
-  claim remembers(old @overlay, @overlay, value_at)
-
-  @shape = proof_only(points)
-  @overlay.update([], points, value_at)
-}
-
-fn Stroke.draw_freehand(edit self, to: Point, value_at: fn(Cell) -> T) -> List<Paint<T>> {
-  claim if @tool is :pencil and (old self).is_valid() { @is_valid() }
-  claim @trail?.pointer() == to and follows(old @trail, @trail, to)
-  claim moves_on(old @overlay, @overlay, result)
-  claim remembers(old @overlay, @overlay, value_at)
-
-  var trail = @trail.take() else Trail.new(to)
-  @settling.clear()
-  trail.extend(to, edit @settling)
-  paints = @overlay.update(@settling, trail.draft(), value_at)
-  @trail = trail
-  paints
 }
 
 // Returns every cell that the stroke covers so far, each once.
@@ -214,21 +152,21 @@ pub fn Stroke.preview(self) -> List<Cell> {
   claim is_preview(result, @overlay)
 
   // A pencil shows the pointer's whole walk, with only its trembles and corners left out.
-  claim if @is_valid() and @tool is :pencil and @trail is some(trail) {
+  claim if @is_valid() and @gesture is :pencil(pencil) and pencil.trail is some(trail) {
     every cell: Cell {
       result.has(cell) == any point in tidied(trail.walk) { lands_on(@overlay.grid(), point, cell) }
     }
   }
 
   // Any other tool shows its latest shape.
-  claim if @is_valid() and @tool is not :pencil {
+  claim if @is_valid() and @gesture is :shape(shape) {
     every cell: Cell {
-      result.has(cell) == any point in @shape { lands_on(@overlay.grid(), point, cell) }
+      result.has(cell) == any point in shape.points { lands_on(@overlay.grid(), point, cell) }
     }
   }
 
   proof {
-    if @trail is some(trail) { trail.is_tidied() }
+    if @gesture is :pencil(pencil) and pencil.trail is some(trail) { trail.is_tidied() }
   }
 
   @overlay.preview()
@@ -256,35 +194,19 @@ pub fn Stroke.cancel(take self) -> List<Paint<T>> {
   @overlay.erasure()
 }
 
-// Whether a pencil's walk has begun at a point, or gone on to it in a straight line.
-spec fn follows(before: Trail?, after: Trail?, to: Point) -> Bool {
-  trail = after else return false
-  if before is some(earlier) { walks_on(earlier.walk, trail.walk, to) } else { trail.walk == [to] }
-}
-
-// A line ends under the pointer, or with Shift, at the nearest point that makes its steps equal.
-spec fn is_dragged_line(line: [Point], start: Point, pointer: Point, keys: Sample) -> Bool {
-  end = line.last() else return false
-  lines.is_even_line(line, start, end)
-    and if keys.shift { lines.is_nearest_snap(end, start, pointer) } else { end == pointer }
-}
-
-// An ellipse's box goes from the start to the pointer. Shift grows it to the smallest square that
-// still holds the pointer, and Alt extends it as far again on the other side of the start.
-spec fn is_dragged_ellipse(points: [Point], start: Point, pointer: Point, keys: Sample) -> Bool {
-  any near: Point, far: Point {
-    ellipse.is_ellipse(points, near, far)
-      and (if keys.shift { is_smallest_square(start, far, pointer) } else { far == pointer })
-      and if keys.alt { is_halfway(start, near, far) } else { near == start }
+// Whether a gesture is a tool's, and has had no sample yet.
+spec fn is_unused(gesture: Gesture, tool: Tool) -> Bool {
+  match tool {
+    :pencil => gesture is :pencil(pencil) and pencil.trail is none
+    :line => gesture is :shape(shape) and shape.kind is :line and shape.start is none
+    :ellipse => gesture is :shape(shape) and shape.kind is :ellipse and shape.start is none
   }
 }
 
-spec fn is_smallest_square(start: Point, far: Point, pointer: Point) -> Bool {
-  (far.x - start.x).abs() == (far.y - start.y).abs()
-    and is_in_box(pointer, start, far)
-    and (pointer.x == far.x or pointer.y == far.y)
-}
-
-spec fn is_halfway(middle: Point, a: Point, b: Point) -> Bool {
-  a.x + b.x == 2 * middle.x and a.y + b.y == 2 * middle.y
+// Whether a gesture has kept its tool, and done what that tool does with a sample.
+spec fn goes_on(before: Gesture, after: Gesture, pointer: Point, keys: Keys) -> Bool {
+  match before {
+    :pencil(earlier) => after is :pencil(later) and follows(earlier, later, pointer)
+    :shape(earlier) => after is :shape(later) and is_dragged(earlier, later, pointer, keys)
+  }
 }
