@@ -1,25 +1,23 @@
-// Turns pointer movement into tidy cells on a coarse grid.
+// Turns pointer movement into tidy cells on a coarse grid. The caller keeps the picture, and its
+// cells may hold values of any type that owns its data and can be copied.
 //
-// Make a Stroke or a Fill when the pointer goes down, add each sample to it, and finish it when the
-// pointer comes up. The caller keeps the picture, and its cells may hold values of any type that
-// owns its data and can be copied.
+// A Stroke (stroke.stet) is one use of the pencil, the line or the ellipse, and a Fill (fill.stet)
+// is one use of the fill tool. This file has the types that they share, and both have these calls:
+//
+//   new, checkered   Begin with one ink or two, when the pointer goes down.
+//   add              Follow the pointer to a Sample, and get a Paint for each cell that changed.
+//   preview, ink_at  See the cells that are covered so far, and their inks.
+//   finish           Get a Change for each covered cell, when the pointer comes up.
+//   cancel           Get the paints that erase the preview.
 
 pub module
 
-part drawing/fill
+part fill, stroke
 
-import ./drawing/area { Spread, area_of, is_area, is_too_large, is_within, spread_of }
-import ./drawing/grid as grids {
-  cell_under, holds, is_in_reach, is_on, is_or_mirrors, lands_on, point_at, points_of,
-}
+import ./drawing/grid as grids
 import ./drawing/keys { Keys }
-import ./drawing/overlay as overlays {
-  Overlay, erases, finishes, is_ink_at, is_preview, moves_on, remembers, shows,
-}
-import ./drawing/pencil { Pencil, follows }
+import ./drawing/overlay as overlays
 import ./drawing/point { Point }
-import ./drawing/shape { Shape, is_dragged }
-import ./drawing/tidying { tidied }
 
 // `Grid { width, height }`, with optional mirror_x, mirror_y, wrap_x, wrap_y and margin.
 pub type Grid = grids.Grid
@@ -34,8 +32,6 @@ pub type Paint<T: Owned + Copy> = overlays.Paint<T>
 
 // `Change { cell, before, after }` is what a finished stroke does to one cell.
 pub type Change<T: Owned + Copy> = overlays.Change<T>
-
-pub type Tool = pencil | line | ellipse
 
 // Where the pointer is, in cells from the grid's top left corner. So (0.5, 0.5) is the middle of
 // the first cell.
@@ -62,151 +58,5 @@ OutOfReach is Shown {
 }
 
 fn Sample.point_in_reach(self, grid: Grid) -> Point fails OutOfReach {
-  point_at(grid, @x, @y) else fail OutOfReach { x: @x, y: @y, margin: grid.margin }
-}
-
-// One use of a tool, from when the pointer goes down until it comes up.
-pub type Stroke<T: Owned + Copy> { overlay: Overlay<T>, gesture: Gesture }
-  // A plain claim on a generic type would have to be proved again by each importer, for its own
-  // cell type, and could stop its release. So it's the overlay's Cover that claims to be on the
-  // grid and symmetric, which holds whatever code makes or changes a stroke.
-  claim every pub method {
-    if (old self).is_valid() { @is_valid() }
-  }
-
-// What a stroke's tool keeps from one sample to the next.
-type Gesture = pencil(Pencil) | shape(Shape)
-
-// Whether a stroke covers just the cells where its pencil's trail, or its latest shape, lands.
-// Every stroke does, since it starts that way and its methods keep it so.
-spec fn Stroke.is_valid(self) -> Bool {
-  match @gesture {
-    :pencil(pencil) => shows(@overlay, pencil.settled(), pencil.draft())
-    :shape(shape) => shows(@overlay, [], shape.points)
-  }
-}
-
-// Begins a stroke that will put `ink` in cells. It covers nothing until it has a sample.
-pub fn Stroke.new(grid: Grid, tool: Tool, take ink: T) -> Stroke<T> {
-  claim result.overlay.cover.cells.is_empty()
-  claim every cell: Cell { identical(result.ink_at(cell), old ink) }
-  claim result.overlay.grid() == grid and is_unused(result.gesture, tool)
-  claim result.is_valid()
-
-  Stroke.checkered(grid, tool, ink, ink)
-}
-
-// Begins a stroke that will put two inks in cells, as a checkerboard. See `ink_at`.
-//
-// The second ink isn't an optional argument of `new`, since for cells that are optional
-// themselves, an ink of `none` would be taken for no second ink.
-pub fn Stroke.checkered(grid: Grid, tool: Tool, take ink: T, take second_ink: T) -> Stroke<T> {
-  claim result.overlay.cover.cells.is_empty()
-  claim identical(result.overlay.inks, (old ink, old second_ink))
-  claim result.overlay.grid() == grid and is_unused(result.gesture, tool)
-  claim result.is_valid()
-
-  gesture: Gesture = match tool {
-    :pencil => :pencil(Pencil.new())
-    :line => :shape(Shape.new(:line))
-    :ellipse => :shape(Shape.new(:ellipse))
-  }
-
-  Stroke { overlay: Overlay.new(grid, (ink, second_ink)), gesture }
-}
-
-// Follows the pointer, and returns the cells whose preview has changed: ink for those that are
-// newly covered, and the earlier value for those that are taken back.
-//
-// `value_at` reads the caller's picture. It's only asked about a cell that isn't covered yet, so
-// the preview may be painted straight into that picture. A refused sample changes nothing.
-pub fn Stroke.add(edit self, sample: Sample, value_at: fn(Cell) -> T) -> List<Paint<T>>
-    fails OutOfReach {
-  claim (fails OutOfReach) == not is_in_reach(@overlay.grid(), sample.x, sample.y)
-  claim if fails { identical(self, old self) }
-  claim if succeeds { moves_on(old @overlay, @overlay, result) }
-  claim remembers(old @overlay, @overlay, value_at)
-
-  // The tool goes on to the point that holds the sample.
-  spec pointer = point_at((old @overlay).grid(), sample.x, sample.y)
-  claim if succeeds {
-    pointer is some(latest)
-      and holds(latest, sample.x, sample.y)
-      and goes_on(old @gesture, @gesture, latest, sample.keys())
-  }
-
-  point = sample.point_in_reach(@overlay.grid())
-  match edit @gesture {
-    :pencil(pencil) => {
-      draft = pencil.move_to(point)
-      @overlay.update(pencil.newly_settled, draft, value_at)
-    }
-
-    // Nothing of a shape is settled, since the next sample replaces all of it.
-    :shape(shape) => @overlay.update([], shape.drag_to(point, sample.keys()), value_at)
-  }
-}
-
-// Returns every cell that the stroke covers so far, each once.
-pub fn Stroke.preview(self) -> List<Cell> {
-  claim is_preview(result, @overlay)
-
-  // A pencil shows the pointer's whole walk, with only its trembles and corners left out.
-  claim if @is_valid() and @gesture is :pencil(pencil) and pencil.trail is some(trail) {
-    every cell: Cell {
-      result.has(cell) == any point in tidied(trail.walk) { lands_on(@overlay.grid(), point, cell) }
-    }
-  }
-
-  // Any other tool shows its latest shape.
-  claim if @is_valid() and @gesture is :shape(shape) {
-    every cell: Cell {
-      result.has(cell) == any point in shape.points { lands_on(@overlay.grid(), point, cell) }
-    }
-  }
-
-  proof {
-    if @gesture is :pencil(pencil) and pencil.trail is some(trail) { trail.is_tidied() }
-  }
-
-  @overlay.preview()
-}
-
-// Returns the ink that a cell of the grid has while it's covered: the first if its x + y is even,
-// and the second if that's odd. A cell past a mirror's axis has its image's ink.
-pub fn Stroke.ink_at(self, cell: Cell) -> T {
-  claim is_ink_at(result, @overlay, cell)
-
-  @overlay.ink_at(cell)
-}
-
-// Ends the stroke, and returns one change for each cell of its preview.
-pub fn Stroke.finish(take self) -> List<Change<T>> {
-  claim finishes(result, (old self).preview(), old @overlay)
-
-  @overlay.changes()
-}
-
-// Abandons the stroke, and returns the paints that erase its preview.
-pub fn Stroke.cancel(take self) -> List<Paint<T>> {
-  claim erases(result, old @overlay)
-
-  @overlay.erasure()
-}
-
-// Whether a gesture is a tool's, and has had no sample yet.
-spec fn is_unused(gesture: Gesture, tool: Tool) -> Bool {
-  match tool {
-    :pencil => gesture is :pencil(pencil) and pencil.trail is none
-    :line => gesture is :shape(shape) and shape.kind is :line and shape.start is none
-    :ellipse => gesture is :shape(shape) and shape.kind is :ellipse and shape.start is none
-  }
-}
-
-// Whether a gesture has kept its tool, and done what that tool does with a sample.
-spec fn goes_on(before: Gesture, after: Gesture, pointer: Point, keys: Keys) -> Bool {
-  match before {
-    :pencil(earlier) => after is :pencil(later) and follows(earlier, later, pointer)
-    :shape(earlier) => after is :shape(later) and is_dragged(earlier, later, pointer, keys)
-  }
+  grids.point_at(grid, @x, @y) else fail OutOfReach { x: @x, y: @y, margin: grid.margin }
 }

@@ -10,7 +10,7 @@ cd "$scratch"
 
 # Takes a file, what `stet prove` should say, and a function called `added` to put in that file.
 says() {
-  cp -R "$package/package.stet" "$package/pixeltools.stet" "$package/drawing" .
+  cp -R "$package"/*.stet "$package/drawing" .
   echo "$3" >> "$1"
   stet prove added > verdict.txt 2>&1 || true
   grep -q "$2" verdict.txt || { echo "Expected \"$2\" of: $3"; cat verdict.txt; exit 1; }
@@ -30,7 +30,7 @@ says drawing/cover.stet 'is_symmetric(.* is false' \
 # The modules that are generic can't write to it at all.
 says drawing/overlay.stet 'private-field.*Cover' \
   'fn added(edit overlay: Overlay<Int>) { overlay.cover.cells.add(Cell { x: -1, y: 0 }) }'
-says pixeltools.stet 'private-field.*Cover' \
+says stroke.stet 'private-field.*Cover' \
   'fn added(edit stroke: Stroke<Int>, grid: Grid) { stroke.overlay.cover.grid = grid }'
-says drawing/fill.stet 'private-field.*Cover' \
+says fill.stet 'private-field.*Cover' \
   'fn added(edit fill: Fill<Int>) { fill.overlay.cover.cells.swap_remove(Cell { x: 0, y: 0 }) }'

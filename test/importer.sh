@@ -69,7 +69,7 @@ stet prove --thorough -v > verdicts.txt 2>&1 || { cat verdicts.txt; exit 1; }
 
 # Passing for these types is luck, unless the program had nothing to prove about the modules that
 # are generic over them.
-if grep -E '^deps/local.pixeltools/(pixeltools|drawing/(overlay|fill|area.*))\.stet:' verdicts.txt; then
+if grep -E '^deps/local.pixeltools/(pixeltools|stroke|fill|drawing/(overlay|area.*))\.stet:' verdicts.txt; then
   echo "An importer has to prove those claims again for each cell type."
   exit 1
 fi

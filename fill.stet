@@ -3,6 +3,10 @@
 
 part of pixeltools
 
+import ./drawing/area { Spread, area_of, is_area, is_too_large, is_within, spread_of }
+import ./drawing/grid { cell_under, is_in_reach, is_on, is_or_mirrors, point_at, points_of }
+import ./drawing/overlay { Overlay, erases, finishes, is_ink_at, is_preview, moves_on, remembers }
+
 // A fill's area had more cells than its limit, or Shift would have had to search a grid that has.
 pub data TooLarge { limit: Int }
 
