@@ -1,7 +1,8 @@
-// The cells that a stroke covers, and the values that they had before.
+// What a stroke or a fill lays over the picture: its inks, its cells and their earlier values.
 
-import ./cover { Cover, are_removed }
+import ./cover { Cover }
 import ./grid { Cell, Grid, are_images, gets_first_ink, is_on, is_past_even_mirror, lands_on }
+import ./lockstep
 import ./point { Point }
 
 // Tells the caller to show a value in a cell.
@@ -14,7 +15,7 @@ pub data Change<T: Owned + Copy> { cell: Cell, before: T, after: T }
 pub type Overlay<T: Owned + Copy> {
   pub readonly inks: (T, T),  // They alternate as a checkerboard, and may be the same.
   pub readonly cover: Cover,
-  values: List<T>,  // The earlier value of each of the cover's cells, in their order.
+  values: List<T>,  // The earlier value of each of the cover's cells. See lockstep.stet.
 } where values.size == cover.cells.size
 
 pub fn Overlay.new(grid: Grid, take inks: (T, T)) -> Overlay<T> {
@@ -61,19 +62,9 @@ pub fn Overlay.update(
   claim repaints(result, old self, @cover.cells)
 
   edits = @cover.update(settled, draft)
-  removed = remove_each(edit @values, edits.positions)
-  @values.append(edits.added.map(value_at))
+  removed = lockstep.edit_values(edit @values, edits, value_at)
   restored = List.filled_by(removed.size, i => Paint { cell: edits.dropped[i], value: removed[i] })
   restored + edits.added.map(cell => Paint { cell, value: @ink_at(cell) })
-}
-
-fn remove_each<T: Owned + Copy>(edit values: List<T>, positions: [Int]) -> List<T> {
-  claim are_removed(old values, positions, result, values)
-
-  var removed = List<T>()
-  for at in positions { removed.push(values.swap_remove(at)) }
-
-  removed
 }
 
 pub fn Overlay.preview(self) -> List<Cell> { @cover.cells.keys() }

@@ -68,9 +68,9 @@ END
 stet prove --thorough -v > verdicts.txt 2>&1 || { cat verdicts.txt; exit 1; }
 
 # Passing for these types is luck, unless the program had nothing to prove about the modules that
-# are generic over them.
-if grep -E '^deps/local.pixeltools/(pixeltools|stroke|fill|drawing/(overlay|area.*))\.stet:' verdicts.txt; then
-  echo "An importer has to prove those claims again for each cell type."
+# are generic over them. It only has to prove some of the trail's claims, and those have no cells.
+if grep '^deps/local.pixeltools/' verdicts.txt | grep -v '/drawing/trail\.stet:'; then
+  echo "An importer has to prove those claims again."
   exit 1
 fi
 
