@@ -113,7 +113,9 @@ pub fn Stroke.preview(self) -> List<Cell> {
   }
 
   proof {
-    if @gesture is :pencil(pencil) and pencil.trail is some(trail) { trail.is_tidied() }
+    if @gesture is :pencil(pencil) and pencil.trail is some(trail) {
+      prove trail.path() == tidied(trail.walk)
+    }
   }
 
   @overlay.preview()

@@ -34,10 +34,10 @@ pub fn Cover.update(edit self, settled: [Point], draft: [Point]) -> Edits {
 
   claim are_edits(result, old @cells, @cells)
 
-  settling = cells_under(@grid, settled)
-  drafted = cells_under(@grid, draft)
-  next_draft = drafted.filter(cell => not settling.has(cell) and not @is_settled(cell))
-  edits = lockstep.edit_cells(edit @cells, @draft, settling.union(drafted))
+  settled_cells = cells_under(@grid, settled)
+  draft_cells = cells_under(@grid, draft)
+  next_draft = draft_cells.filter(cell => not settled_cells.has(cell) and not @is_settled(cell))
+  edits = lockstep.edit_cells(edit @cells, @draft, settled_cells.union(draft_cells))
   @draft = next_draft
   edits
 }

@@ -63,7 +63,7 @@ fn quarter(width: Int, height: Int) -> List<Point> {
   }
 
   proof tidying.draws_only_where_it_went(trail.walk)
-  prove settled + trail.draft() == trail.points()
+  prove settled + trail.draft() == trail.path()
   settled + trail.draft()
 }
 

@@ -96,12 +96,12 @@ pub proof fn progress_at_the_end(walk: [Point]) {
   progress_sums_up(walk, [])
 }
 
-pub proof fn one_more_step(walk: [Point], next: Point) {
+pub proof fn trembles_after_a_step(walk: [Point], next: Point) {
   require walk.size >= 1
   claim progress(walk + [next]) == advanced(progress(walk), next)
 }
 
-pub proof fn one_more(path: [Point], next: Point) {
+pub proof fn corners_after_a_step(path: [Point], next: Point) {
   spec kept = without_corners(path)
   spec is_corner = kept.size >= 2 and is_l_shaped(kept[kept.size - 2], kept[kept.size - 1], next)
   claim without_corners(path + [next])

@@ -16,16 +16,16 @@ pub proof fn tremble_changes_nothing(before: [Point], stray: Point, after: [Poin
   claim tidied(before + [stray, here] + after) == tidied(before + after)
 
   shaky = before + [stray, here]
-  one_more_step(before, stray)
-  one_more_step(before + [stray], here)
+  trembles_after_a_step(before, stray)
+  trembles_after_a_step(before + [stray], here)
   prove before + [stray] + [here] == shaky
   progress_at_the_end(before)
   progress_at_the_end(shaky)
   progress_keeps_up(before)
   if after.size == 0 { return }
 
-  one_more_step(before, after[0])
-  one_more_step(shaky, after[0])
+  trembles_after_a_step(before, after[0])
+  trembles_after_a_step(shaky, after[0])
 
   // One step later, the two walks have made the same progress, so they go on alike.
   prove progress(shaky + [after[0]]) == progress(before + [after[0]])

@@ -1,4 +1,8 @@
 // A freehand path that leaves out trembles and L-shaped corners as it grows.
+//
+// The path is its settled points, which stay whatever the pointer does next, and then a draft of
+// one or two that can still be taken back. Points go to the caller's `output` as they settle, so a
+// trail has a fixed size, and only proofs see the whole path.
 
 part trail_laws
 
@@ -6,119 +10,110 @@ import ./lines
 import ./point { Point, has_no_gaps, touches }
 import ./tidying { Progress, is_l_shaped, next_to_last, progress, tidied, without_corners }
 
-// The pointer's latest step isn't kept until the next one shows that it was meant, so a tremble
-// has nothing to undo. Points are handed to the caller as they settle, so a trail has a fixed size.
+// The pointer's latest step doesn't move the tip until the next one shows that it was meant, so a
+// tremble has nothing to undo.
 pub type Trail {
-  kept: Kept,
+  tip: Tip,
   came_from: Point?,  // Where the step to the tip began, even if that was removed as a corner.
   latest: Move,
   pub readonly walk: ProofOnly<List<Point>>,  // Every point that the pointer has stepped through.
 }
-  claim has_no_gaps(@kept.points) and has_no_corners(@kept.points)
+  claim has_no_gaps(path_to(@tip)) and has_no_corners(path_to(@tip))
   claim match @latest {
     :start => @came_from is none
-    :step(point) | :tremble(point) => touches(@tip(), point) and point != @came_from
+    :step(point) | :tremble(point) => touches(@tip.point, point) and point != @came_from
   }
-  claim @walk.last() == (if @latest is :step(point) { point } else { @tip() })
-  claim is_at(progress(@walk), @kept.points, @came_from, @latest)
+  claim @walk.last() == (if @latest is :step(point) { point } else { @tip.point })
+  claim is_at(progress(@walk), @tip, @came_from, @latest)
 
-// The points that are kept, of which only the last two are stored. Only the tip can still be taken
-// back. Removing a corner leaves a diagonal step, and that can't be an arm of another corner.
-type Kept { before_tip: Point?, tip: Point, points: ProofOnly<List<Point>> }
-  claim @points.last() == @tip and next_to_last(@points) == @before_tip
+// Where the steps that were meant have got to. All that's behind it has settled, since removing a
+// corner leaves a diagonal step, and that can't be an arm of another corner.
+type Tip { point: Point, last_settled: Point?, settled: ProofOnly<List<Point>> }
+  claim @settled.last() == @last_settled
 
 // What the pointer did last: nothing yet, a step from the tip to a point, or that and back again.
 type Move = start | step(Point) | tremble(Point)
 
 pub fn Trail.new(start: Point) -> Trail {
-  claim result.points() == [start] and result.pointer() == start
+  claim result.path() == [start] and result.pointer() == start
   claim result.walk == [start]
 
-  kept = Kept { before_tip: none, tip: start, points: proof_only([start]) }
-  Trail { kept, came_from: none, latest: :start, walk: proof_only([start]) }
+  tip = Tip { point: start, last_settled: none, settled: proof_only([]) }
+  Trail { tip, came_from: none, latest: :start, walk: proof_only([start]) }
 }
-
-fn Trail.tip(self) -> Point { @kept.tip }
 
 pub fn Trail.pointer(self) -> Point {
-  if @latest is :step(point) { point } else { @tip() }
+  if @latest is :step(point) { point } else { @tip.point }
 }
 
-// The path as it stands.
-pub spec fn Trail.points(self) -> [Point] {
+// The whole path as it stands.
+pub spec fn Trail.path(self) -> [Point] {
   claim has_no_gaps(result) and has_no_corners(result)
   claim result.last() == @pointer()
   claim result == tidied(@walk)
 
-  proof @is_tidied()
+  proof tidying.progress_at_the_end(@walk)
 
   @settled() + @draft()
 }
 
-pub proof fn Trail.is_tidied(self) {
-  claim @settled() + @draft() == tidied(@walk)
+pub spec fn Trail.settled(self) -> [Point] { @tip.settled }
 
-  tidying.progress_at_the_end(@walk)
-}
-
-// The start of the path, which stays whatever the pointer does next.
-pub spec fn Trail.settled(self) -> [Point] { @kept.points[..@kept.points.size - 1] }
-
-// The rest of the path, which is one or two points that can still be taken back.
 pub fn Trail.draft(self) -> List<Point> {
   claim 1 <= result.size <= 2
 
-  :step(point) = @latest else return [@tip()]
-  if @kept.turns_at_tip(point) { [point] } else { [@tip(), point] }
+  :step(point) = @latest else return [@tip.point]
+  if @tip.would_turn(point) { [point] } else { [@tip.point, point] }
 }
 
-// Follows the pointer in a straight line, and adds the points that settle on the way to `settling`.
-pub fn Trail.extend(edit self, to: Point, edit settling: List<Point>) {
+// Follows the pointer in a straight line, and adds the points that settle on the way to `output`.
+pub fn Trail.extend(edit self, to: Point, edit output: List<Point>) {
+  spec before = (old self).settled()
   claim @pointer() == to
-  claim grow_alike((old self).settled(), @settled(), old settling, settling)
-  claim @kept.points[0] == old @kept.points[0]
+  claim before.is_prefix_of(@settled()) and output == old output + @settled()[before.size..]
+  claim path_to(@tip)[0] == path_to(old @tip)[0]
   claim walks_on(old @walk, @walk, to)
 
-  path = lines.join(@pointer(), to)
-  for i in 1..path.size {
-    invariant @pointer() == path[i - 1]
-    invariant grow_alike((old self).settled(), @settled(), old settling, settling)
-    invariant @kept.points[0] == old @kept.points[0]
+  line = lines.join(@pointer(), to)
+  for i in 1..line.size {
+    invariant @pointer() == line[i - 1]
+    invariant before.is_prefix_of(@settled()) and output == old output + @settled()[before.size..]
+    invariant path_to(@tip)[0] == path_to(old @tip)[0]
 
     // Each point of the join is a step of its own, as if the pointer had moved slowly.
-    invariant @walk == old @walk + path[1..i]
+    invariant @walk == old @walk + line[1..i]
 
-    @step(path[i], edit settling)
+    @step(line[i], edit output)
   }
 }
 
-fn Trail.step(edit self, next: Point, edit settling: List<Point>) {
+fn Trail.step(edit self, next: Point, edit output: List<Point>) {
   proved require touches(@pointer(), next)
   claim @walk == old @walk + [next]
 
   spec meant = progress(@walk).meant
-  proof tidying.one_more_step(@walk, next)
+  proof tidying.trembles_after_a_step(@walk, next)
   match @latest {
-    :step(stray) if next == @tip() => {
+    :step(stray) if next == @tip.point => {
       @latest = :tremble(stray)
       @walk = proof_only(@walk + [next])
       return
     }
 
     :step(point) => {
-      @came_from = @tip()
-      @kept.add(point, edit settling)
-      proof tidying.one_more(meant, point)
+      @came_from = @tip.point
+      @tip.advance(point, edit output)
+      proof tidying.corners_after_a_step(meant, point)
     }
 
     // The pointer is retracing, so its step out and back counts after all.
     :tremble(far) if next == @came_from => {
-      here = @tip()
+      here = @tip.point
       @came_from = far
-      @kept.add(far, edit settling)
-      @kept.add(here, edit settling)
-      proof tidying.one_more(meant, far)
-      proof tidying.one_more(meant + [far], here)
+      @tip.advance(far, edit output)
+      @tip.advance(here, edit output)
+      proof tidying.corners_after_a_step(meant, far)
+      proof tidying.corners_after_a_step(meant + [far], here)
       prove meant + [far] + [here] == meant + progress(@walk).undecided
     }
 
@@ -129,22 +124,20 @@ fn Trail.step(edit self, next: Point, edit settling: List<Point>) {
   @walk = proof_only(@walk + [next])
 }
 
-// Adds a point that's next to the tip. It takes the tip's place if that would be a corner, and
-// otherwise the tip settles.
-fn Kept.add(edit self, next: Point, edit settling: List<Point>) {
-  if @turns_at_tip(next) {
-    @points = proof_only(@points[..@points.size - 1] + [next])
-  } else {
-    settling.push(@tip)
-    @before_tip = @tip
-    @points = proof_only(@points + [next])
+// Moves on to a point that touches this one. This one is dropped if it would be a corner, and
+// otherwise it settles.
+fn Tip.advance(edit self, next: Point, edit output: List<Point>) {
+  if not @would_turn(next) {
+    output.push(@point)
+    @last_settled = @point
+    @settled = proof_only(@settled + [@point])
   }
 
-  @tip = next
+  @point = next
 }
 
-fn Kept.turns_at_tip(self, next: Point) -> Bool {
-  @before_tip is some(before) and is_corner(before, @tip, next)
+fn Tip.would_turn(self, next: Point) -> Bool {
+  @last_settled is some(before) and is_corner(before, @point, next)
 }
 
 fn is_corner(before: Point, middle: Point, after: Point) -> Bool {
@@ -154,14 +147,17 @@ fn is_corner(before: Point, middle: Point, after: Point) -> Bool {
 
 fn is_in_line(a: Point, b: Point) -> Bool { a.x == b.x or a.y == b.y }
 
+// The path as far as its tip, which leaves out the pointer's latest step.
+spec fn path_to(tip: Tip) -> [Point] { tip.settled + [tip.point] }
+
 spec fn has_no_corners(path: [Point]) -> Bool {
   every i in 2..path.size { not is_l_shaped(path[i - 2], path[i - 1], path[i]) }
 }
 
 // Whether a trail's fields stand for a walk's progress.
-spec fn is_at(now: Progress, kept: [Point], came_from: Point?, latest: Move) -> Bool {
-  kept == without_corners(now.meant)
-    and kept.last() == now.meant.last()
+spec fn is_at(now: Progress, tip: Tip, came_from: Point?, latest: Move) -> Bool {
+  path_to(tip) == without_corners(now.meant)
+    and tip.point == now.meant.last()
     and came_from == next_to_last(now.meant)
     and match latest {
       :start => now.undecided.size == 0
@@ -174,14 +170,4 @@ spec fn is_at(now: Progress, kept: [Point], came_from: Point?, latest: Move) -> 
 pub spec fn walks_on(earlier: [Point], later: [Point], to: Point) -> Bool {
   from = earlier.last() else return false
   earlier.is_prefix_of(later) and lines.is_join(later[earlier.size - 1..], from, to)
-}
-
-// Whether a path and a list have both kept all that they had, and gained the same points.
-pub spec fn grow_alike(
-  path: [Point],
-  later_path: [Point],
-  list: [Point],
-  later_list: [Point],
-) -> Bool {
-  list.is_prefix_of(later_list) and later_path == path + later_list[list.size..]
 }

@@ -21,8 +21,8 @@ pub fn tremble_leaves_no_trace(trail: Trail, stray: Point, next: Point) -> Bool 
   steady.step(next, edit steady_settled)
   shaky.step(next, edit shaky_settled)
   shaky_settled == steady_settled
-    and shaky.kept.before_tip == steady.kept.before_tip
-    and shaky.kept.tip == steady.kept.tip
+    and shaky.tip.last_settled == steady.tip.last_settled
+    and shaky.tip.point == steady.tip.point
     and shaky.came_from == steady.came_from
     and shaky.latest == steady.latest
 }
@@ -43,5 +43,5 @@ pub fn retracing_keeps_the_far_point(trail: Trail, near: Point, far: Point) -> B
 
 // Where the pointer came from, with trembles left out.
 fn Trail.behind(self) -> Point? {
-  if @latest is :step(_) { @tip() } else { @came_from }
+  if @latest is :step(_) { @tip.point } else { @came_from }
 }
