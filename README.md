@@ -1,10 +1,8 @@
 # pixeltools
-A Stet package that turns pointer movement into tidy cells on a coarse grid, for icon editors, cross-stitch charts and tile maps. It has a pencil that takes back doubled corners and trembles, lines with even steps, balanced ellipses and a fill, with optional mirroring, wraparound and shading in two inks. You keep the picture, and choose the type of its cells.
+This Stet package turns pointer movement into tidy cells on a coarse grid, for programs such as icon editors, cross-stitch charts and tile maps. It has a pencil that takes back doubled corners and trembles, lines with even steps, balanced ellipses and a fill. Each can be mirrored, wrapped around the edges or shaded in two inks. You keep the picture, and the package tells you which cells to paint.
 
-Cells can hold any type that owns its data and can be copied (`Owned + Copy`), such as numbers, `Bool`, `Char` and `Text`, and optionals, lists, records and variants of those. They can't hold a borrow (`Str`, `[T]` or `read T`), even in a field, or a `unique` type. Use `Text` for `Str`, and `List<T>` for `[T]`.
-
-## Using it
-Add it to your project with `stet add PATH/TO/THIS/FOLDER local/pixeltools`. Then make a `Stroke` when the pointer goes down, `add` each sample, and `finish` it when the pointer comes up.
+## Drawing a stroke
+Add the package to your project with `stet add PATH/TO/THIS/FOLDER local/pixeltools`. Then make a `Stroke` when the pointer goes down, `add` each sample of its position, and `finish` the stroke when it comes up.
 
 ```stet
 import local/pixeltools { Grid, Sample, Stroke }
@@ -30,43 +28,78 @@ fn main() {
 ..#..#..
 8 cells changed
 ```
-[demo/main.stet](demo/main.stet) is a longer example, with all three tools, the fill, shading and undo. Build it with `stet build demo/main.stet -o tmp/demo`, and run `tmp/demo`.
 
-| Call | What it does |
-|-|-|
-| `Stroke<T>.new(grid, tool, ink)` | Begins a stroke that will put `ink` in cells. |
-| `Stroke<T>.checkered(grid, tool, ink, second_ink)` | Begins one that will put [two inks](#shading-with-two-inks) in cells, as a checkerboard. |
-| `add(sample, value_at)` | Follows the pointer, and returns a `Paint { cell, value }` for each cell whose preview changed. `value_at` reads a cell of your picture. |
-| `preview()` | Returns all the cells that are covered so far. |
-| `ink_at(cell)` | Returns the ink that a cell of the preview has. |
-| `finish()` | Returns a `Change { cell, before, after }` for each covered cell. |
-| `cancel()` | Returns the paints that erase the preview. |
+- `Stroke<T>.new(grid, tool, ink)` begins a stroke with the `:pencil`, the `:line` or the `:ellipse`.
+- `add(sample, value_at)` returns a `Paint { cell, value }` for each cell whose preview changed. `value_at` reads a cell of your picture, and what it gives as a cell becomes covered is that cell's *earlier value*.
+- `preview()` returns the cells that are covered so far, and `ink_at(cell)` returns the ink of one.
+- `finish()` returns a `Change { cell, before, after }` for each covered cell.
+- `cancel()` returns the paints that erase the preview.
 
-You can apply the paints straight to your picture, as above. Or leave the picture alone, draw `preview()` over it with `ink_at`, and apply the changes at the end.
+You can apply the paints straight to your picture, as above. Or you can leave the picture alone, draw the preview over it, and apply the changes at the end.
 
 **A stroke or a fill gives back the earlier values that it read, whatever has been painted since.** So only apply its paints, or undo with a change's `before`, if nothing else changes your picture while it's under way. Otherwise, as with a second finger or an undo in the middle of a stroke, you can bring back ink that was canceled or wipe out ink that was kept. [Several strokes at once](#several-strokes-at-once) shows what to do then.
 
-A `Sample { x, y, shift, alt }` is measured in cells, so divide screen positions by your zoom. (0.5, 0.5) is the middle of the top left cell. When a key goes down or up, add the same position again.
+[demo/main.stet](demo/main.stet) is a longer example, with every tool, shading and undo. Run it with `stet run demo/main.stet`.
 
-| Tool | Draws | With `shift` | With `alt` |
-|-|-|-|-|
-| `:pencil` | A path through the samples, without trembles or L-shaped corners | | |
-| `:line` | From the first sample to the latest, in steps that differ by at most one cell | Moves the end to the nearest cell that makes all the steps equal | |
-| `:ellipse` | The outline that fills the box between the first sample and the latest | Makes a circle | Centers it on the first sample |
+## What's proved
+These hold for every grid, for strokes of any length, and with one ink or two.
+- **Every preview** is inside the grid, has each cell once, and is exactly symmetric for odd and even sizes, whatever code makes or changes the stroke or the fill. A cell has the same ink as its mirror images.
+- **The paints** of an `add` put ink on the cells that it gains and earlier values on those that it takes back, each once, and do nothing else. `cancel` restores each covered cell once. A finished change has just the preview's cells, each once, with its earlier value and the ink that it showed.
+- **A sample** is placed, accepted or refused as [described below](#samples-and-grids), and a refused one changes nothing.
+- **A pencil** covers just where one path lands on the grid. The path has no gaps or L-shaped corners, and runs from the first sample to the latest, by [the rules for tidying](#how-the-pencil-tidies-a-stroke). It has only cells that the pointer walked through, and passes through or beside each of them, unless the pointer stepped out to that one and straight back.
+- **A line** covers just where one line lands, with the ends that [its keys](#lines-and-ellipses) ask for. It has no gaps or spare cells, stays within a cell of the true line, and has steps that differ by at most one cell.
+- **An ellipse** covers just where one outline lands, in the box that its keys ask for. The outline has a cell in each of the box's rows and columns, and is symmetric both ways. Before clipping and wrapping it's closed, so no route across the edges of cells leads from outside to its middle. It has only outermost cells of the filled ellipse, which is the cells whose middles are in the true one, with the box's middle rows and columns.
+- **A fill** covers just [its area](#filling-an-area) and that area's mirror images, and is too large exactly when its limit says so. With no key down, the area never gets out of a closed outline of cells that don't match, even one with diagonal steps.
+- **Each cell's ink** follows [the rules for shading](#shading-with-two-inks), and no sample changes it. After `new`, every cell has the one ink.
+
+The proofs cover calls that return, and take it that the functions you pass only read. They were checked for the cell types of this project's own programs, and yours doesn't have to prove them again. Indexes and arithmetic are checked at run time where they aren't proved, so an overflow would panic, and never draw a wrong cell.
+
+## What's only tested
+- Tests say which of a line's steps are the longer ones, which of two equally near ends it snaps to, and which side a circle takes when it's dragged along one row or column.
+- An ellipse has no doubled cells except at the tips of a thin one, and turning its box on its side turns it. Both are tried on boxes of up to 40 cells each way.
+- `value_at` is only asked about cells of the grid. A fill reads nothing while the pointer stays in its area. Otherwise, without Shift, it reads only the area and the cells around it, up to the limit.
+- A picture that gets each paint ends up the same as one that gets the finished change, and two inks cover the very cells that one would.
+- The way to run several strokes at once is tried on generated mixes of three fingers, a fill and undo.
+- A pencil's memory is measured on scribbles of up to a million samples, and on moves across the default margin, on and off the grid, wrapped or not.
+- A program that imports the package passes `stet prove` with eleven cell types, and a borrowed or `unique` one is refused.
+- Tests check the default limit, and what an `OutOfReach` or a `TooLarge` holds and says.
+- Calls return on strokes across the default margin, on short ones in the far corners of the largest grid, and on fills up to the default limit. No test draws right across that grid, which would take some 40 GB.
+
+## Samples and grids
+A `Sample { x, y, shift, alt }` is measured in cells, so divide screen positions by your zoom. (0.5, 0.5) is the middle of the top left cell, and a cell includes its left and top edges. When a key goes down or up, add the same position again.
 
 | Field of `Grid` | Meaning |
 |-|-|
-| `width`, `height` | Its size in cells, from 1 to 2^28. |
+| `width`, `height` | These are its size in cells, from 1 to 2^28. |
 | `mirror_x`, `mirror_y` | The left and right halves, or the top and bottom ones, mirror each other. |
-| `wrap_x`, `wrap_y` | What leaves at one side comes back at the other. Otherwise it's clipped. Pass the pointer's real position, and don't wrap it yourself. |
-| `margin` | How far outside the grid a sample may be: 65,536 cells unless you set it. A sample takes time and memory in proportion to the length that it draws, so this keeps a wild one from stalling you. |
+| `wrap_x`, `wrap_y` | What leaves at one side comes back at the other, and isn't clipped. Pass the pointer's real position, and don't wrap it yourself. |
+| `margin` | A sample may be this far outside the grid, which is 65,536 cells unless you set it. A sample takes time and memory in proportion to the length that it draws, so this keeps a wild one from stalling you. |
 
-`add` fails with `OutOfReach` for a sample that's beyond the margin or isn't a number. The stroke is unchanged, and can go on.
+`add` fails with `OutOfReach` if a sample is beyond the margin or isn't a number, and a stroke refuses no other. A stroke or a fill can go on after any refusal.
 
-A pencil's memory goes with the cells that it covers, and with its longest single move, which takes about 32 bytes a cell, even off the grid. It doesn't grow with the number of samples, or with how far the pointer has traveled in all. On 32 by 32, a program that gives it 1,000 moves right across the default margin takes about 5 MB.
+## Lines and ellipses
+A line runs from the first sample to the latest. Shift moves its end to the nearest cell that makes all its steps equal, and it ignores Alt.
+
+An ellipse fills the box between the first sample and the latest. Shift makes a circle, in the smallest square that holds the pointer. Alt centers it on the first sample, by extending the box as far again on the other side.
+
+## How the pencil tidies a stroke
+The pencil ignores both keys. From each sample to the next, it takes the pointer to *walk* cell by cell, within half a cell of the straight line. Where that passes exactly between two cells, it takes the lower or the right one, so the way back has the same cells.
+- A step into a touching cell, straight or diagonal, and then straight back is a *tremble*. At once, the stroke is as it was before that step, even if the step displaced a corner.
+- If the very next step goes on backward, into the cell that the pointer had come from (trembles left out), it's *retracing*. The last step out and back then counts after all, so the far cell is kept for good.
+- Corners are removed from the steps that remain. So the path's last two cells and their images can be taken back, but no older one.
+- A cell that the rest of the stroke covers, directly or through a mirror or a wrap, stays. So cells can still form an L where the path meets itself or its images.
+- One move out, of two or more cells, and one move back to the first cell, draw just the line between.
+
+The cells that a pointer passes can't show what it meant, so the pencil has these limits.
+- A one-cell spur goes, even at the stroke's start or end.
+- The pencil doesn't allow for shake within a cell, so a pointer that circles among three or four cells, or goes back two, can still leave an L. A tremble to one side and then one backward count as retracing, so the first stray cell stays.
+- Any return other than that one move back can lose the far cell, even one that goes all the way. (0,0), (3,1), (0,0) keeps (3,1), but (0,0), (3,1), (2,1), (0,0) loses it.
+- Going back over a slanted stroke usually doubles its corners, even with a steady hand.
+
+A pencil's memory goes with the cells that it covers, and with its longest single move, which takes about 32 bytes a cell, even off the grid. It doesn't grow with the number of samples, or with how far the pointer has traveled in all. On 32 by 32, a program that makes 1,000 moves right across the default margin takes about 5 MB.
 
 ## Filling an area
-A `Fill` is used like a `Stroke`, and has the same `preview`, `ink_at`, `finish` and `cancel`. Its `add` also takes a function that says whether a cell's value matches the seed's.
+A `Fill` has the same calls as a `Stroke`. Its `add` also takes a function that says whether a cell's value matches that of the *seed*, which is the cell under the pointer, after wrapping.
 
 ```stet
 import local/pixeltools { Fill, Grid, Sample }
@@ -91,24 +124,19 @@ fn main() {
 .#####.
 10 cells changed
 ```
-The *seed* is the cell under the pointer, after wrapping. Beyond an edge that doesn't wrap there's none, and the fill covers nothing.
 
-| Keys | The area is the seed, and |
-|-|-|
-| None | The matching cells that it reaches through shared edges, across the grid's edges where they wrap |
-| `alt` | Those that it reaches through corners too, such as a whole outline |
-| `shift`, with or without `alt` | Every matching cell of the grid |
-
+With no key down, the *area* is the seed and every matching cell that it reaches through shared edges, even across a wrap. With Alt, it spreads through corners too, so it can take a whole outline. With Shift, whether or not Alt is down, it has every matching cell of the grid.
 - A cell is always compared with the seed, so a tolerance doesn't creep along a gradient. Both values are from your picture as it was before the fill, whether or not you apply the paints. If something else paints meanwhile, the fill only sees that in cells that it doesn't cover, when it next looks for an area.
-- The area is found without the mirrors. Its images are then covered too, whatever they hold.
-- Each sample's area replaces the last. But while the seed stays in the area (not counting its images) and the keys are the same, nothing changes and your picture isn't read.
+- The area is found without the mirrors. Its images are then covered whatever they hold, so they can cover an outline if your picture isn't symmetric.
+- Each sample's area replaces the last. But nothing changes while the seed stays in the area (not counting its images) and the keys are the same.
+- Beyond an edge that doesn't wrap there's no seed, so the fill covers nothing, and is never too large.
 
-`Fill<T>.new(grid, ink, limit)` takes a limit, which is 1,048,576 cells if you leave it out. `add` fails with `TooLarge` if the area has more cells than that before mirroring, or if Shift would have to search a grid that has. It fails with `OutOfReach` as a stroke does. Either way the fill is unchanged, and can go on.
+`Fill<T>.new(grid, ink, limit)` takes a limit, which is 1,048,576 cells if you leave it out. `add` fails with `TooLarge` if the area has more cells than that before mirroring, or if Shift would have to search a grid that has. So a limit of 0 refuses every seed.
 
 Without Shift, time and memory go with the area, and not the grid. An area at the default limit takes about 0.4 s and 200 MB, and about four times that with both mirrors. A refusal isn't remembered, so each sample in an area that's too large searches up to the limit again.
 
 ## Shading with two inks
-To alternate two inks, begin with `Stroke<T>.checkered(grid, tool, ink, second_ink)` or `Fill<T>.checkered(grid, ink, second_ink, limit)` in place of `new`. The limit is optional here too. The same cells are covered, and each paint and change has its cell's own ink.
+To alternate two inks, begin with `Stroke<T>.checkered(grid, tool, ink, second_ink)` or `Fill<T>.checkered(grid, ink, second_ink, limit)` in place of `new`. The limit is optional here too.
 
 ```stet
 import local/pixeltools { Fill, Grid, Sample }
@@ -133,12 +161,14 @@ fn main() {
 #ababa#
 .#####.
 ```
-- A cell gets the first ink if its x + y is even, and the second if that's odd. It goes by its own place on the grid, after wrapping, so separate strokes line up. If a grid wraps at an odd size, like inks meet at its seam.
-- A mirrored drawing stays exactly symmetric. So where a mirror runs across an even size, the right or bottom half takes the inks of the left or top one, and like inks meet at the axis. A mirrored row of 6 is `abaaba`.
+
+- A cell gets the first ink if its x + y is even, and the second if that's odd. It goes by its own place on the grid, after wrapping, so like inks meet at the seam of a grid that wraps at an odd size.
+- Where a mirror runs across an even size, the right or bottom half takes the inks of the other half, and like inks meet at the axis. A mirrored row of 6 is `abaaba`.
+- Strokes and fills with the same two inks line up, as long as their grids have the same size and mirrors. On an even size, shading that's drawn with a mirror on and with it off doesn't line up past the axis.
 - The inks may be the same, and are never compared. If your cells are optional, either may be `none`.
 
 ## Several strokes at once
-Keep the previews out of your picture, and draw them over it. Use neither the paints nor `cancel`, and for undo, save what each cell holds just as you apply a change. Then a canceled stroke leaves nothing, and undoing the latest finished one gives back the picture from just before it was applied. The same goes for fills.
+Keep the previews out of your picture, and draw them over it. Use neither the paints nor `cancel`, and for undo, save what each cell holds just as you apply a change. Then a canceled stroke leaves nothing, and undoing the latest finished one gives back the picture from just before it was applied. The same goes for fills. This example is [demo/fingers.stet](demo/fingers.stet).
 
 ```stet
 import local/pixeltools { Change, Grid, Paint, Sample, Stroke }
@@ -202,79 +232,5 @@ abbbb with c canceled, and a and b finished
 aaaa. with b undone
 ```
 
-## How the pencil tidies a stroke
-It follows the pointer cell by cell, including the cells that join distant samples.
-- A step into a touching cell, straight or diagonal, and then straight back is a *tremble*. At once, the stroke is as it was before that step. The stray cell gets its earlier value, and a corner that it displaced comes back.
-- If the very next step goes on backward, into the cell that the pointer had come from (trembles left out), it's *retracing*. The last step out and back then counts after all, so the far cell is kept.
-- Corners are removed from the steps that remain. So the two latest cells can both be taken back, but no older one.
-- A cell that the rest of the stroke covers, directly or through a mirror or a wrap, stays.
-
-A stroke of one move out, of two or more cells, and one move back to its first cell, draws just the line between.
-
-The cells that a pointer passes can't show what it meant, so the pencil has these limits.
-- A one-cell spur goes, even at the stroke's start or end.
-- A pointer that circles among three or four cells, or goes back two, can still leave an L. A tremble to one side and then one backward count as retracing, so the first stray cell stays.
-- Any return other than that one move back can lose the far cell, even one that goes all the way. (0,0), (3,1), (0,0) keeps (3,1), but (0,0), (3,1), (2,1), (0,0) loses it.
-- Going back over a slanted stroke usually doubles its corners, even with a steady hand.
-
-## What's proved
-These hold for every grid, and for strokes of any length.
-
-**Samples**
-- A sample is in the cell that holds its position, and a cell has its left and top edges.
-- A sample is refused as out of reach only if it's beyond the margin or isn't a number, and always then. That's the only way that a `Stroke` refuses one. A refused sample changes nothing.
-
-**The pencil**
-- From each sample to the next, the pointer's *walk* goes cell by cell, within half a cell of the straight line. Where that passes exactly between two cells, the walk takes the lower or the right one, so it has the same cells in both directions.
-- The preview is exactly the cells where one path lands, after clipping, wrapping and mirroring. That path is the walk with its trembles and then its corners left out, by the rules above. [drawing/tidying.stet](drawing/tidying.stet) states them for the proof.
-- The path has no gaps, never turns through an L-shaped corner, and runs from the first sample's cell to the latest one's. Cells can still form an L where it meets itself or its images.
-- It has only cells of the walk. It passes through or beside each of them, unless the pointer just stepped out to that one and straight back.
-- A tremble anywhere in a walk leaves the path as a steady hand would draw it, unless its step out began a retracing or the next step is backward. Two steps onward and two back keep the far cell for good.
-- After one move out, of two or more cells, and one move back to the first cell, the path has just the cells of the walk out.
-- Only the path's last two cells and their images are ever taken back.
-
-**Lines**
-- The preview is exactly where one line from the first sample lands. It has no gaps or spare cells, stays within a cell of the true line, and has steps that differ by at most one cell.
-- It ends under the pointer. With Shift, its steps are all equal, and no end that allows equal steps is nearer to the pointer's cell.
-
-**Ellipses**
-- The preview is exactly where one outline lands. Its box runs from the first sample to the latest. Shift makes that the smallest square that holds the pointer, and Alt extends it as far again on the other side of the first sample.
-- The outline stays in its box, has a cell in each of its rows and columns, and is symmetric both ways.
-- It's closed: before clipping and wrapping, a flood fill that crosses only the edges of cells can't get from outside the box to its middle.
-- It's round: it has only outermost cells of the filled ellipse. That's the cells whose middles are in the true one, with the box's middle rows and columns.
-
-**Fills**
-- The area is just what the table above says, for the picture as it was before the fill. Without Shift, each of its cells is connected to the seed through matching cells, and no matching neighbor is left out.
-- With no key down, the area never gets out of a closed outline of cells that don't match, even one with diagonal steps.
-- The preview is exactly the area and its mirror images. Outlines don't stop the images, so they can cover one if your picture isn't symmetric.
-- A sample with no seed covers nothing, and one in the area with the same keys changes nothing.
-- Any other sample that's in reach is refused if its area, or with Shift the grid, has more cells than the limit, and only then.
-
-**Inks**
-- A cell has the first ink if its x + y is even, and the second if that's odd. The exception is a mirror across an even width or height, where the right or bottom half takes the inks of the other half.
-- Every cell has the same ink as its mirror images.
-- Strokes and fills with the same two inks line up, as long as their grids have the same size and mirrors.
-- `ink_at`, the paints and the finished change agree on a cell's ink, and no sample changes it. After `new`, every cell has the one ink.
-- The other rules in this section hold with one ink or two.
-
-**Every tool, and the fill**
-- The preview is inside the grid, has each cell once, and is exactly symmetric in each mirror, for odd and even sizes. That holds whatever code makes or changes a stroke, since only [drawing/cover.stet](drawing/cover.stet) can change its cells, and all code there has to prove it.
-- Each `add` paints each cell that it gains with that cell's ink, and the earlier value on those that it takes back. It paints each once, and nothing else. `cancel` restores each covered cell once.
-- A finished change has just the cells of the preview, each once, with its earlier value and its ink.
-
-The proofs cover calls that return. They were checked with Int and the demo's threads as the cell type, and take it that `value_at` and `matches` only read. Your program doesn't have to prove them again for its own cell type. A cell's earlier value is what `value_at` gave when the cell became covered.
-
-## What's only tested
-- How ties are broken: where two snapped ends are equally near, and which side a circle takes when it's dragged along one row or column.
-- Which of a line's steps are the longer ones, within the limits above.
-- That an ellipse has no doubled cells except at the tips of a thin one, and that turning its box on its side turns it. Both are tried on boxes of up to 40 cells each way.
-- That `value_at` is only asked about cells of the grid, and that a picture which gets each paint ends up the same as one that gets the finished change.
-- That cancel and undo are right with [several strokes at once](#several-strokes-at-once). That example is [demo/fingers.stet](demo/fingers.stet), and it's tried on generated mixes of three fingers, a fill and undo.
-- That a stroke with two inks covers the very cells that it would with one, even where the proofs leave a choice.
-- That a pencil's memory doesn't grow as the pointer travels. It's measured on scribbles of up to a million samples, and on moves across the default margin, on and off the grid, wrapped or not.
-- That a fill reads nothing while the pointer stays in its area, and otherwise, without Shift, only the area and the cells around it, stopping at the limit.
-- That a program which imports the package passes `stet prove`, with eleven cell types, and that a borrowed or `unique` one is refused.
-- What an `OutOfReach` or a `TooLarge` holds and says, and the default limit.
-- That calls return, on strokes across the default margin, on short ones in the far corners of the largest grid, and on fills up to the default limit. No test draws right across that grid, which would take some 40 GB.
-
-Indexes and arithmetic are checked at run time where they aren't proved, so an overflow would panic, and never draw a wrong cell.
+## Cell types
+Cells can hold any type that owns its data and can be copied (`Owned + Copy`), such as numbers, `Bool`, `Char` and `Text`, and optionals, lists, records and variants of those. They can't hold a borrow (`Str`, `[T]` or `read T`), even in a field, or a `unique` type. Use `Text` for `Str`, and `List<T>` for `[T]`.
