@@ -76,6 +76,7 @@ pub fn Trail.extend(edit self, to: Point, edit output: List<Point>) {
 
   line = lines.join(@pointer(), to)
   for i in 1..line.size {
+    // The pointer is at the point before this one, so the two touch, as `step` requires.
     invariant @pointer() == line[i - 1]
     invariant before.is_prefix_of(@settled()) and output == old output + @settled()[before.size..]
     invariant path_to(@tip)[0] == path_to(old @tip)[0]
